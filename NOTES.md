@@ -1,0 +1,19 @@
+# Notes
+
+## Open questions
+- **Which test gives the verdict?** The spec names two tests and a band, and asks for one verdict. Here all three vote, by Simes' rule, and share the one significance level. The band votes because it sees a change in the slowest 1% or 2% that both tests miss. The price is that one probability just under the level isn't enough.
+- **Which band?** The spec doesn't say. The usual one, from the Kolmogorov-Smirnov gap, is blind in the tails, which are what the spec cares about. So this one weighs each gap by its likelihood ratio.
+- **Which Anderson-Darling statistic, when values tie?** The one that steps over ties together, as the spec asks of the largest gap, and not the one that uses midranks.
+
+## Rules that must always hold
+1. The largest gap between the two curves is an exact fraction, and tied values are stepped over together.
+2. Swapping the samples changes no probability, and doesn't change the verdict.
+3. A percentile is reported as moved only when its whole band lies on one side of zero.
+4. A probability that's called exact is the share of all interleavings that are at least as extreme as mine.
+5. If nothing changed, I get a false alarm no more often than my significance level allows, however many percentiles I look at.
+6. I'm never told both that a percentile moved and that no difference was found.
+7. Input that has no answer is refused, and no value is silently dropped.
+
+## Other rules
+- 0.0 and -0.0 are tied.
+- A probability equal to the significance level counts as significant.

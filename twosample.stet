@@ -1,0 +1,3 @@
+// Says whether two samples differ, and which percentiles moved.
+
+pub module
