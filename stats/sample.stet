@@ -1,0 +1,62 @@
+// Checks a caller's measurements, and sorts them.
+
+pub type Side = before | after
+
+// Why the input has no answer.
+pub type Problem = empty(Side) | not_finite(Side, Int)
+
+pub Problem is Shown {
+  fn text(self) -> Text {
+    match self {
+      :empty(side) => "the {side.name} sample is empty"
+      :not_finite(side, index) => "the {side.name} sample's value at index {index} isn't finite"
+    }
+  }
+}
+
+pub type Sample { pub readonly values: List<F64> }
+  claim is_usable(@values) and is_ascending(@values)
+
+pub fn Sample.new(values: [F64], side: Side) -> Sample fails Problem {
+  claim succeeds == is_usable(values)
+  claim if succeeds { result.values.size == values.size }
+  claim if succeeds {
+    every x: F64 { count_up_to(result.values, x) == count_up_to(values, x) }
+  }
+
+  if values.is_empty() { fail :empty(side) }
+
+  // A NaN has no place in the order, and no shift can be measured between two infinities.
+  if values.find_where(value => not value.is_finite()) is some(index) {
+    fail :not_finite(side, index)
+  }
+
+  Sample { values: values.sorted() }
+}
+
+pub spec fn is_usable(values: [F64]) -> Bool {
+  values.size > 0 and every value in values { value.is_finite() }
+}
+
+// The height of a sample's cumulative curve at x, times the sample's size.
+pub spec fn count_up_to(values: [F64], x: F64) -> Int { values.count(value => value <= x) }
+
+pub spec fn is_ascending(values: [F64]) -> Bool {
+  every j in 0..values.size {
+    every i in 0..j { values[i] <= values[j] }
+  }
+}
+
+// The values that are no greater than x come first.
+pub proof fn count_splits(values: [F64], x: F64) {
+  require is_ascending(values)
+
+  claim every i, value in values { (value <= x) == (i < count_up_to(values, x)) }
+
+  if values.size > 0 {
+    rest = values[..values.size - 1]
+    count_splits(rest, x)
+    count_range(rest, value => value <= x)
+    prove count_up_to(values, x) == count_up_to(rest, x) + Int(values[values.size - 1] <= x)
+  }
+}
