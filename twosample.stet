@@ -1,3 +1,20 @@
 // Says whether two samples differ, and which percentiles moved.
 
 pub module
+
+import ./stats/curves { Curves }
+import ./stats/fraction
+import ./stats/kolmogorov_smirnov as ks
+import ./stats/sample { Sample, is_usable }
+
+pub type Fraction = fraction.Fraction
+pub type KolmogorovSmirnov = ks.KolmogorovSmirnov
+pub type Problem = sample.Problem
+pub type Side = sample.Side
+
+// Runs the two-sided Kolmogorov-Smirnov test alone.
+pub fn kolmogorov_smirnov(before: [F64], after: [F64]) -> KolmogorovSmirnov fails Problem {
+  claim succeeds == (is_usable(before) and is_usable(after))
+
+  ks.run(Curves(Sample(before, :before), Sample(after, :after)))
+}
