@@ -6,6 +6,11 @@ import ./stats/curves { Curves }
 import ./stats/fraction
 import ./stats/kolmogorov_smirnov as ks
 import ./stats/sample { Sample, is_usable }
+import ./stats/probability
+
+pub type Method = probability.Method
+
+pub type Probability = probability.Probability
 
 pub type Fraction = fraction.Fraction
 pub type KolmogorovSmirnov = ks.KolmogorovSmirnov

@@ -2,12 +2,15 @@
 
 import ./curves { Curves, lead }
 import ./fraction { Fraction }
+import ./interleavings { Interleavings }
+import ./probability { Probability }
 
 pub data KolmogorovSmirnov {
   // The largest vertical gap between the two cumulative curves.
   gap: Fraction,
   // The least value at which the gap is that large.
   at: F64,
+  probability: Probability,
 }
 
 pub fn run(curves: Curves) -> KolmogorovSmirnov {
@@ -16,6 +19,7 @@ pub fn run(curves: Curves) -> KolmogorovSmirnov {
   KolmogorovSmirnov {
     gap: Fraction(largest_lead, curves.sizes.before * curves.sizes.after),
     at: curves.values[widest],
+    probability: exact_probability(Interleavings(curves), largest_lead),
   }
 }
 
@@ -27,4 +31,8 @@ fn widest_step(curves: Curves) -> Int {
 
   curves.steps.find_max_by(step => lead(curves.sizes, step).abs())
     else panic("samples aren't empty")
+}
+
+fn exact_probability(interleavings: Interleavings, largest_lead: Int) -> Probability {
+  interleavings.share_reaching(seen => lead(interleavings.sizes, seen).abs() >= largest_lead)
 }

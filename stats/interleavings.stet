@@ -1,0 +1,100 @@
+// The ways in which the pooled values could have been dealt into the two samples. If nothing
+// changed, they're all equally likely.
+
+import ./curves { Counts, Curves }
+import ./probability { Probability }
+
+// Up to this many interleavings, rounding errors stay far below one interleaving's share.
+const max_snapped_count = 1 << 40
+
+pub data Interleavings {
+  // The smaller sample always plays the part of `before`. Every statistic here is two-sided, so
+  // that changes no probability, and it makes a swap of the samples round in just the same way.
+  sizes: Counts,
+  // How many values have been dealt at the end of each run of ties, where the curves are compared.
+  stops: List<Int>,
+}
+
+pub fn Interleavings.new(curves: Curves) -> Interleavings {
+  Interleavings {
+    sizes: smaller_first(curves.sizes),
+    stops: curves.steps.map(step => step.total()),
+  }
+}
+
+fn smaller_first(sizes: Counts) -> Counts {
+  Counts { before: min(sizes.before, sizes.after), after: max(sizes.before, sizes.after) }
+}
+
+// Returns the share of the interleavings that are extreme at one stop or more. At each stop, the
+// counts that aren't extreme have to be next to each other.
+pub fn Interleavings.share_reaching(self, is_extreme: pure fn(Counts) -> Bool) -> Probability {
+  var deal = Deal(@sizes), reached = 0.0
+  for stop in @stops {
+    for _ in deal.dealt..stop { deal.advance() }
+    reached += deal.remove_extremes(is_extreme)
+    if deal.low > deal.high { return @exact(1.0) }
+  }
+
+  // The divisor is 1 but for rounding, which could otherwise take the share above 1.
+  @exact(reached / (reached + deal.shares[@sizes.before]))
+}
+
+// Rounds a share to a whole number of interleavings, if there are few enough. Otherwise 2 in 40
+// could come out a hair above a significance level of 0.05.
+pub fn Interleavings.exact(self, share: F64) -> Probability {
+  count = @small_count() else return Probability { value: share, method: :exact }
+  Probability { value: (share * F64(count)).round() / F64(count), method: :exact }
+}
+
+fn Interleavings.small_count(self) -> Int? {
+  var count = 1
+  for chosen in 1..=@sizes.before {
+    count = count * (@sizes.after + chosen) / chosen
+    if count > max_snapped_count { return none }
+  }
+
+  count
+}
+
+// All the interleavings at once, part of the way through. `shares[i]` is the share of them that
+// have dealt i values to `before` and haven't been removed. It's zero outside `low..=high`. Shares
+// are kept in place of counts, which would overflow a float at about a thousand values.
+type Deal { sizes: Counts, dealt: Int = 0, low: Int = 0, high: Int = 0, shares: List<F64> }
+
+fn Deal.new(sizes: Counts) -> Deal {
+  var shares = List.filled(sizes.before + 1, 0.0)
+  shares[0] = 1.0
+  Deal { sizes, shares }
+}
+
+// Deals one more value, to each sample in proportion to the room that it has left.
+fn Deal.advance(edit self) {
+  per_place = 1.0 / F64(@sizes.total() - @dealt)
+  @high = min(@high + 1, @sizes.before)
+  var carried = 0.0
+  for before in @low..=@high {
+    share = @shares[before] * per_place
+    @shares[before] = carried + share * F64(@sizes.after - (@dealt - before))
+    carried = share * F64(@sizes.before - before)
+  }
+
+  @dealt += 1
+  @low = max(@low, @dealt - @sizes.after)
+}
+
+// Returns the share that was removed.
+fn Deal.remove_extremes(edit self, is_extreme: pure fn(Counts) -> Bool) -> F64 {
+  var removed = 0.0
+  while @low <= @high and is_extreme(Counts { before: @low, after: @dealt - @low }) {
+    removed += replace(edit @shares[@low], 0.0)
+    @low += 1
+  }
+
+  while @low <= @high and is_extreme(Counts { before: @high, after: @dealt - @high }) {
+    removed += replace(edit @shares[@high], 0.0)
+    @high -= 1
+  }
+
+  removed
+}

@@ -1,0 +1,14 @@
+import ./helpers { curves_of, ramp }
+
+test "a share of few interleavings is the float that's nearest to the true fraction" {
+  size = each(1..200)
+  interleavings = Interleavings(curves_of([-1.0], ramp(size)))
+  is_first = interleavings.share_reaching(seen => seen.after == 0)
+  expect is_first == Probability { value: 1.0 / F64(size + 1), method: :exact }
+}
+
+test "shares run from none to all, and no further" {
+  interleavings = Interleavings(curves_of(ramp(each(1, 7, 300)), ramp(450, 0.5)))
+  expect interleavings.share_reaching(_ => false).value == 0.0
+  expect interleavings.share_reaching(seen => seen.total() == 400).value == 1.0
+}
