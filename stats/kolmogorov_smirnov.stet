@@ -1,9 +1,16 @@
 // The two-sided Kolmogorov-Smirnov test, which goes by the largest gap between the curves.
 
-import ./curves { Curves, lead }
+import math { pi, tau }
+import ./curves { Counts, Curves, lead }
 import ./fraction { Fraction }
 import ./interleavings { Interleavings }
 import ./probability { Probability }
+
+// The exact count takes time in proportion to the product of the sizes, at worst.
+const max_exact_product = 10_000 * 10_000
+
+// The approximation is poor if either sample is this small, however large the other is.
+const always_exact_size = 100
 
 pub data KolmogorovSmirnov {
   // The largest vertical gap between the two cumulative curves.
@@ -19,7 +26,7 @@ pub fn run(curves: Curves) -> KolmogorovSmirnov {
   KolmogorovSmirnov {
     gap: Fraction(largest_lead, curves.sizes.before * curves.sizes.after),
     at: curves.values[widest],
-    probability: exact_probability(Interleavings(curves), largest_lead),
+    probability: probability_of(Interleavings(curves), largest_lead),
   }
 }
 
@@ -33,6 +40,36 @@ fn widest_step(curves: Curves) -> Int {
     else panic("samples aren't empty")
 }
 
+fn probability_of(interleavings: Interleavings, largest_lead: Int) -> Probability {
+  Counts { before, after } = interleavings.sizes
+  if before * after <= max_exact_product or min(before, after) <= always_exact_size {
+    exact_probability(interleavings, largest_lead)
+  } else {
+    approximate_probability(interleavings.sizes, largest_lead)
+  }
+}
+
 fn exact_probability(interleavings: Interleavings, largest_lead: Int) -> Probability {
   interleavings.share_reaching(seen => lead(interleavings.sizes, seen).abs() >= largest_lead)
+}
+
+// This ignores ties, which can only make the true probability smaller.
+fn approximate_probability(sizes: Counts, largest_lead: Int) -> Probability {
+  spread = (F64(sizes.before * sizes.after) * F64(sizes.total())).sqrt()
+  Probability { value: kolmogorov_tail(F64(largest_lead) / spread), method: :approximate }
+}
+
+// The chance that a Brownian bridge gets as far as x from zero. Each of its two series reaches a
+// float's precision in five terms, on its own side of 1.
+fn kolmogorov_tail(x: F64) -> F64 {
+  if x == 0.0 { return 1.0 }
+
+  var sum = 0.0
+  if x < 1.0 {
+    for k in 1..=5 { sum += (-(F64(2 * k - 1) * pi / x).powi(2) / 8.0).exp() }
+    1.0 - tau.sqrt() / x * sum
+  } else {
+    for k in reverse 1..=5 { sum = (-2.0 * (F64(k) * x).powi(2)).exp() - sum }
+    2.0 * sum
+  }
 }
