@@ -2,6 +2,7 @@
 
 pub module
 
+import ./stats/anderson_darling as ad
 import ./stats/curves { Curves }
 import ./stats/fraction
 import ./stats/kolmogorov_smirnov as ks
@@ -12,6 +13,7 @@ pub type Method = probability.Method
 
 pub type Probability = probability.Probability
 
+pub type AndersonDarling = ad.AndersonDarling
 pub type Fraction = fraction.Fraction
 pub type KolmogorovSmirnov = ks.KolmogorovSmirnov
 pub type Problem = sample.Problem
@@ -22,4 +24,11 @@ pub fn kolmogorov_smirnov(before: [F64], after: [F64]) -> KolmogorovSmirnov fail
   claim succeeds == (is_usable(before) and is_usable(after))
 
   ks.run(Curves(Sample(before, :before), Sample(after, :after)))
+}
+
+// Runs the Anderson-Darling test alone.
+pub fn anderson_darling(before: [F64], after: [F64]) -> AndersonDarling fails Problem {
+  claim succeeds == (is_usable(before) and is_usable(after))
+
+  ad.run(Curves(Sample(before, :before), Sample(after, :after)))
 }

@@ -1,0 +1,72 @@
+// The Anderson-Darling test, which adds up the squared gaps between the curves, and gives those in
+// the tails more weight.
+
+import ./bridge { Square }
+import ./curves { Counts, Curves, lead }
+import ./interleavings { Interleavings }
+import ./probability { Probability }
+
+// The approximation merges neighboring values into about this many squares, so that its time
+// doesn't grow with the samples.
+const max_squares = 1024
+
+pub data AndersonDarling {
+  // A², as in equation 6 of Scholz and Stephens (1987). It's about 1 on average if nothing changed.
+  statistic: F64,
+  probability: Probability,
+}
+
+pub fn run(curves: Curves) -> AndersonDarling {
+  statistic = statistic_of(curves)
+  AndersonDarling {
+    statistic,
+    probability: approximate_probability(Interleavings(curves), statistic),
+  }
+}
+
+fn statistic_of(curves: Curves) -> F64 {
+  var sum = 0.0, dealt = 0
+  for step in curves.steps {
+    sum += term(curves.sizes, step, step.total() - dealt)
+    dealt = step.total()
+  }
+
+  sum
+}
+
+// What a run of tied values adds to the statistic, if it ends with these counts.
+fn term(sizes: Counts, seen: Counts, tied: Int) -> F64 {
+  unseen = sizes.total() - seen.total()
+  if unseen == 0 { return 0.0 }
+
+  scale = F64(sizes.before * sizes.after) * F64(seen.total() * unseen)
+  F64(tied) * F64(lead(sizes, seen).abs()).powi(2) / scale
+}
+
+// Replaces the gap between the curves with a Brownian bridge that has the same covariances.
+fn approximate_probability(interleavings: Interleavings, statistic: F64) -> Probability {
+  Probability {
+    value: bridge.upper_tail(squares_of(interleavings), statistic),
+    method: :approximate,
+  }
+}
+
+fn squares_of(interleavings: Interleavings) -> List<Square> {
+  total = interleavings.sizes.total()
+  inner_stops = interleavings.stops[..interleavings.stops.size - 1]
+  last_stop = inner_stops.last() else return []
+
+  var squares = List<Square>(), covered = 0
+  for stop in inner_stops {
+    if (stop - covered) * max_squares < last_stop and stop < last_stop { continue }
+    time = F64(stop) / F64(total)
+    squares.push(Square {
+      time,
+      weight: F64(stop - covered) / F64(total - 1) / (time * (1.0 - time)),
+    })
+
+    covered = stop
+  }
+
+  squares
+}

@@ -1,0 +1,40 @@
+import ./helpers { SmallSample, curves_of, floats, height, ramp }
+
+// The integral of (F - G)^2 / (H * (1 - H)) over the pooled curve H, times m * n / (m + n).
+fn plain_statistic(before: [F64], after: [F64]) -> F64 {
+  pooled = before + after
+  var sum = 0.0
+  for x in pooled {
+    h = height(pooled, x)
+    if h < 1.0 {
+      sum += (height(before, x) - height(after, x)).powi(2) / (h * (1.0 - h))
+    }
+  }
+
+  sum * F64(before.size * after.size) / F64(pooled.size * pooled.size)
+}
+
+expect run(curves_of([1.0, 2.0], [3.0, 4.0])).statistic.is_near(5.0 / 3.0, 1e-15)
+expect run(curves_of([1.0, 1.0], [1.0])).probability.value == 1.0
+
+test "the statistic is the integral that defines it" (a: SmallSample, b: SmallSample) {
+  (before, after) = (floats(a), floats(b))
+  expect statistic_of(curves_of(before, after)).is_near(plain_statistic(before, after), 1e-13)
+}
+
+test "without ties, the limit has the percentage points of Marsaglia and Marsaglia (2004)" {
+  interleavings = Interleavings(curves_of(ramp(20_000), ramp(20_000, 0.5)))
+  for (statistic, tail) in [(1.9329578, 0.1), (2.4923672, 0.05), (3.878125, 0.01)] {
+    expect (approximate_probability(interleavings, statistic).value / tail).is_near(1.0, 0.005)
+  }
+}
+
+test "with only two values, the approximation is the chi-squared test of a 2 by 2 table" {
+  before = List.filled(910, 0.0) + List.filled(90, 1.0)
+  after = List.filled(880, 0.0) + List.filled(120, 1.0)
+  chi_squared = 1999.0 * (910.0 * 120.0 - 880.0 * 90.0).powi(2) / (1e6 * 1790.0 * 210.0)
+
+  curves = curves_of(before, after)
+  found = approximate_probability(Interleavings(curves), statistic_of(curves))
+  expect found.value.is_near((chi_squared / 2.0).sqrt().erfc(), 1e-10)
+}
