@@ -3,12 +3,16 @@
 
 import ./bridge { Square }
 import ./curves { Counts, Curves, lead }
+import ./halves
 import ./interleavings { Interleavings }
 import ./probability { Probability }
 
 // The approximation merges neighboring values into about this many squares, so that its time
 // doesn't grow with the samples.
 const max_squares = 1024
+
+// Statistics that differ by less than this share are taken to be equal but for rounding.
+const rounding_allowance = 1e-12
 
 pub data AndersonDarling {
   // A², as in equation 6 of Scholz and Stephens (1987). It's about 1 on average if nothing changed.
@@ -18,10 +22,7 @@ pub data AndersonDarling {
 
 pub fn run(curves: Curves) -> AndersonDarling {
   statistic = statistic_of(curves)
-  AndersonDarling {
-    statistic,
-    probability: approximate_probability(Interleavings(curves), statistic),
-  }
+  AndersonDarling { statistic, probability: probability_of(Interleavings(curves), statistic) }
 }
 
 fn statistic_of(curves: Curves) -> F64 {
@@ -41,6 +42,16 @@ fn term(sizes: Counts, seen: Counts, tied: Int) -> F64 {
 
   scale = F64(sizes.before * sizes.after) * F64(seen.total() * unseen)
   F64(tied) * F64(lead(sizes, seen).abs()).powi(2) / scale
+}
+
+fn probability_of(interleavings: Interleavings, statistic: F64) -> Probability {
+  exact_probability(interleavings, statistic) else approximate_probability(interleavings, statistic)
+}
+
+fn exact_probability(interleavings: Interleavings, statistic: F64) -> Probability? {
+  threshold = statistic * (1.0 - rounding_allowance)
+  sizes = interleavings.sizes
+  halves.share_adding_up_to(interleavings, threshold, (seen, tied) => term(sizes, seen, tied))
 }
 
 // Replaces the gap between the curves with a Brownian bridge that has the same covariances.

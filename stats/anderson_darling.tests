@@ -1,4 +1,4 @@
-import ./helpers { SmallSample, curves_of, floats, height, ramp }
+import ./helpers { SmallSample, curves_of, floats, height, plain_probability, ramp }
 
 // The integral of (F - G)^2 / (H * (1 - H)) over the pooled curve H, times m * n / (m + n).
 fn plain_statistic(before: [F64], after: [F64]) -> F64 {
@@ -37,4 +37,24 @@ test "with only two values, the approximation is the chi-squared test of a 2 by 
   curves = curves_of(before, after)
   found = approximate_probability(Interleavings(curves), statistic_of(curves))
   expect found.value.is_near((chi_squared / 2.0).sqrt().erfc(), 1e-10)
+}
+
+test "the probability is what listing every deal gives" (a: SmallSample, b: SmallSample) {
+  (before, after) = (floats(a), floats(b))
+  expect run(curves_of(before, after)).probability
+    == Probability { value: plain_probability(before, after, plain_statistic), method: :exact }
+}
+
+test "only two ways to deal 20 and 20 keep the samples apart" {
+  found = run(curves_of(ramp(20), ramp(20, 20.0))).probability
+  expect found.method == :exact and (found.value * 137_846_528_820.0).is_near(2.0, 1e-9)
+}
+
+test "large samples of few distinct values are counted exactly" {
+  before = List.filled(2990, 0.0) + List.filled(9, 1.0) + List.filled(1, 2.0)
+  after = List.filled(4960, 0.0) + List.filled(29, 1.0) + List.filled(11, 2.0)
+  found = run(curves_of(before, after)).probability
+
+  // This sum of hypergeometric terms was worked out in whole numbers.
+  expect found.method == :exact and found.value.is_near(0.009032311836373328, 1e-12)
 }

@@ -7,6 +7,10 @@ pub data Counts { before: Size, after: Size }
 
 pub fn Counts.total(self) -> Int { @before + @after }
 
+pub fn Counts.minus(self, other: Counts) -> Counts {
+  Counts { before: @before - other.before, after: @after - other.after }
+}
+
 // There's one step for each distinct value, in ascending order, so tied values are stepped over
 // together. A step counts the values that are no greater than its own.
 pub data Curves { sizes: Counts, values: List<F64>, steps: List<Counts> }

@@ -4,8 +4,8 @@
 import ./curves { Counts, Curves }
 import ./probability { Probability }
 
-// Up to this many interleavings, rounding errors stay far below one interleaving's share.
-const max_snapped_count = 1 << 40
+// Up to this many interleavings, rounding errors stay below one interleaving's share.
+const max_snapped_count = 1 << 32
 
 pub data Interleavings {
   // The smaller sample always plays the part of `before`. Every statistic here is two-sided, so
