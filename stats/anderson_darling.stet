@@ -1,7 +1,7 @@
 // The Anderson-Darling test, which adds up the squared gaps between the curves, and gives those in
 // the tails more weight.
 
-import ./bridge { Square }
+import ./bridge { Moments, Square }
 import ./curves { Counts, Curves, lead }
 import ./halves
 import ./interleavings { Interleavings }
@@ -56,10 +56,30 @@ fn exact_probability(interleavings: Interleavings, statistic: F64) -> Probabilit
 
 // Replaces the gap between the curves with a Brownian bridge that has the same covariances.
 fn approximate_probability(interleavings: Interleavings, statistic: F64) -> Probability {
-  Probability {
-    value: bridge.upper_tail(squares_of(interleavings), statistic),
-    method: :approximate,
-  }
+  squares = squares_of(interleavings)
+  moments = bridge.moments(squares)
+
+  // That gets the statistic's mean right, but not its variance, so the statistic is stretched about
+  // its mean. A line can overdo that, and so can a power, so take the one that raises fewer alarms.
+  stretch = (moments.variance / variance_over_deals(interleavings.sizes, moments)).sqrt()
+  relative = statistic / moments.mean
+  stretched = moments.mean * min(1.0 + (relative - 1.0) * stretch, relative.pow(stretch))
+  Probability { value: bridge.upper_tail(squares, stretched), method: :approximate }
+}
+
+// The statistic's true variance, from the fourth moments of sampling without replacement.
+// `cumulant` and `pairs` are the polykays k4 and k22 of the samples' labels, over k2 squared.
+fn variance_over_deals(sizes: Counts, moments: Moments) -> F64 {
+  require sizes.total() >= 4
+
+  n = F64(sizes.total())
+  kurtosis = n * n / F64(sizes.before * sizes.after) - 3.0
+  scale = (n - 1.0) / (n * (n - 2.0) * (n - 3.0))
+  cumulant = scale * n * ((n + 1.0) * kurtosis - 3.0 * (n - 1.0))
+  pairs = scale * (n * n - 3.0 * n + 3.0 - (n - 1.0) * kurtosis)
+  (pairs - 1.0) * moments.mean.powi(2)
+    + pairs * moments.variance
+    + cumulant * moments.own_variance / n
 }
 
 fn squares_of(interleavings: Interleavings) -> List<Square> {

@@ -1,4 +1,5 @@
-import ./helpers { SmallSample, curves_of, floats, height, plain_probability, ramp }
+import math
+import ./helpers { SmallSample, all_deals, curves_of, floats, height, plain_probability, ramp }
 
 // The integral of (F - G)^2 / (H * (1 - H)) over the pooled curve H, times m * n / (m + n).
 fn plain_statistic(before: [F64], after: [F64]) -> F64 {
@@ -29,14 +30,14 @@ test "without ties, the limit has the percentage points of Marsaglia and Marsagl
   }
 }
 
-test "with only two values, the approximation is the chi-squared test of a 2 by 2 table" {
+test "with only two values, the limit is the chi-squared test of a 2 by 2 table" {
   before = List.filled(910, 0.0) + List.filled(90, 1.0)
   after = List.filled(880, 0.0) + List.filled(120, 1.0)
   chi_squared = 1999.0 * (910.0 * 120.0 - 880.0 * 90.0).powi(2) / (1e6 * 1790.0 * 210.0)
 
   curves = curves_of(before, after)
-  found = approximate_probability(Interleavings(curves), statistic_of(curves))
-  expect found.value.is_near((chi_squared / 2.0).sqrt().erfc(), 1e-10)
+  found = bridge.upper_tail(squares_of(Interleavings(curves)), statistic_of(curves))
+  expect found.is_near((chi_squared / 2.0).sqrt().erfc(), 1e-10)
 }
 
 test "the probability is what listing every deal gives" (a: SmallSample, b: SmallSample) {
@@ -57,4 +58,28 @@ test "large samples of few distinct values are counted exactly" {
 
   // This sum of hypergeometric terms was worked out in whole numbers.
   expect found.method == :exact and found.value.is_near(0.009032311836373328, 1e-12)
+}
+
+test "near the usual levels, the approximation is within a fifth of the exact probability" {
+  (small, large) = each((15, 16), (5, 40), (3, 70))
+  width = each(1.0, 3.0)
+  pooled = ramp(small + large).map(value => (value / width).floor())
+  interleavings = Interleavings(curves_of(pooled[..small], pooled[small..]))
+  for statistic in [1.9, 2.5, 3.9] {
+    exact = exact_probability(interleavings, statistic) else panic("these sizes are small")
+    expect (approximate_probability(interleavings, statistic).value / exact.value).is_near(1.0, 0.2)
+  }
+}
+
+test "the mean and the variance are those of every deal" (a: SmallSample, b: SmallSample) {
+  // The variance's formula needs four values, and the approximation always has over 40.
+  (before, after) = (floats(a) + [2.0], floats(b) + [5.0])
+  statistics = all_deals(before + after, before.size).map(((x, y)) => plain_statistic(x, y))
+  mean = math.sum(statistics) / F64(statistics.size)
+  variance = math.sum_of(statistics, x => (x - mean).powi(2)) / F64(statistics.size)
+
+  interleavings = Interleavings(curves_of(before, after))
+  moments = bridge.moments(squares_of(interleavings))
+  expect moments.mean.is_near(mean, 1e-12)
+  expect variance_over_deals(interleavings.sizes, moments).is_near(variance, 1e-12)
 }

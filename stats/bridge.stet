@@ -11,6 +11,31 @@ const contour_points = 32
 // Stands for `weight * B(time)^2`. Times ascend, and are strictly between 0 and 1.
 pub data Square { time: F64, weight: F64 }
 
+// `own_variance` says how much of the variance comes from each increment's square, and not from
+// products of two. It's what changes if the increments aren't normal.
+pub data Moments { mean: F64, variance: F64, own_variance: F64 }
+
+pub fn moments(squares: [Square]) -> Moments {
+  require not squares.is_empty()
+
+  // An increment's square is weighed by t^2 for each square behind it, and (1 - t)^2 for each
+  // ahead.
+  var behind = 0.0
+  var ahead = math.sum_of(squares, square => square.weight * (1.0 - square.time).powi(2))
+  var mean = 0.0, variance = 0.0, own_variance = squares[0].time * ahead * ahead
+  for i, square in squares {
+    near = square.weight * square.time.powi(2)
+    far = square.weight * (1.0 - square.time).powi(2)
+    mean += square.weight * square.time * (1.0 - square.time)
+    variance += 2.0 * far * (near + 2.0 * behind)
+    behind += near
+    ahead -= far
+    own_variance += stretch_after(squares, i) * (behind + ahead).powi(2)
+  }
+
+  Moments { mean, variance, own_variance }
+}
+
 // The chance that the sum of the squares is at least x.
 pub fn upper_tail(squares: [Square], x: F64) -> F64 {
   if x <= 0.0 { return 1.0 }
