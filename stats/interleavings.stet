@@ -22,6 +22,10 @@ pub fn Interleavings.new(curves: Curves) -> Interleavings {
   }
 }
 
+pub fn Interleavings.untied(sizes: Counts) -> Interleavings {
+  Interleavings { sizes: smaller_first(sizes), stops: List.filled_by(sizes.total(), i => i + 1) }
+}
+
 fn smaller_first(sizes: Counts) -> Counts {
   Counts { before: min(sizes.before, sizes.after), after: max(sizes.before, sizes.after) }
 }

@@ -1,0 +1,51 @@
+import ./helpers { SmallSample, curves_of, floats, height, plain_probability, ramp }
+import ./probability { Method }
+
+// The log likelihood of which side of x each value is on, at the height that fits them best.
+fn log_likelihood(values: [F64], x: F64) -> F64 {
+  h = height(values, x)
+  var sum = 0.0
+  for value in values {
+    sum += if value <= x { h.ln() } else { (1.0 - h).ln() }
+  }
+
+  sum
+}
+
+fn plain_ratio(before: [F64], after: [F64], x: F64) -> F64 {
+  log_likelihood(before, x) + log_likelihood(after, x) - log_likelihood(before + after, x)
+}
+
+fn plain_statistic(before: [F64], after: [F64]) -> F64 {
+  (before + after).map(x => plain_ratio(before, after, x)).max() else panic("samples aren't empty")
+}
+
+test "the test matches its definition, over every deal" (a: SmallSample, b: SmallSample) {
+  (before, after) = (floats(a), floats(b))
+  found = run(curves_of(before, after))
+  expect found.statistic.is_near(plain_statistic(before, after), 1e-12)
+  expect found.statistic.is_near(plain_ratio(before, after, found.at), 1e-12)
+  expect found.probability
+    == Probability { value: plain_probability(before, after, plain_statistic), method: :exact }
+}
+
+test "keeping 3 and 3 apart, which 2 deals in 20 do, is critical at 0.1 and no lower" {
+  sizes = Counts { before: 3, after: 3 }
+  apart = log_ratio(sizes, Counts { before: 3, after: 0 })
+  expect log_ratio(sizes, Counts { before: 2, after: 0 }) < critical_value(sizes, 0.1) <= apart
+  expect critical_value(sizes, 0.099) > apart
+}
+
+test "the approximation errs on the large side, by less than a factor of 2" {
+  (before, after) = each((2, 20_000), (20, 20_000), (1000, 19_001), (10_000, 10_001))
+  untied = Interleavings.untied(Counts { before, after })
+  for statistic in [3.0, 5.0, 7.0, 9.0, 14.0] {
+    exact = exact_probability(untied, statistic).value
+    expect exact <= approximate_probability(untied.sizes, statistic).value <= 2.0 * exact
+  }
+}
+
+test "only large samples are approximated" {
+  (size, method) = each((10_000, Method.exact), (10_001, Method.approximate))
+  expect run(curves_of(ramp(size), ramp(size))).probability == Probability { value: 1.0, method }
+}
