@@ -3,13 +3,15 @@
 pub type Side = before | after
 
 // Why the input has no answer.
-pub type Problem = empty(Side) | not_finite(Side, Int)
+pub type Problem = empty(Side) | not_finite(Side, Int) | bad_significance(F64) | bad_percentile(F64)
 
 pub Problem is Shown {
   fn text(self) -> Text {
     match self {
       :empty(side) => "the {side.name} sample is empty"
       :not_finite(side, index) => "the {side.name} sample's value at index {index} isn't finite"
+      :bad_significance(level) => "the significance level {level} isn't strictly between 0 and 1"
+      :bad_percentile(percentile) => "the percentile {percentile} isn't from 0 to 100"
     }
   }
 }

@@ -1,0 +1,114 @@
+// How far each percentile moved, with a band that holds for all percentiles at once.
+
+import ./curves { Counts, lead }
+import ./sample { Problem, Sample }
+import ./search { first_where }
+import ./weighted_gap { critical_value, log_ratio }
+
+// `unclear` means that the band touches zero. It doesn't mean that the percentile stayed put.
+pub type Movement = up | down | unclear
+
+pub type Shift {
+  // From 0 to 100.
+  pub readonly percentile: F64,
+  // That percentile of each sample.
+  pub readonly before: F64,
+  pub readonly after: F64,
+  pub readonly shift: F64,
+  // The band. An end is infinite where the samples are too small to bound it.
+  pub readonly low: F64,
+  pub readonly high: F64,
+  pub readonly movement: Movement,
+}
+  claim @shift == @after - @before and @low <= @shift <= @high
+  claim (@movement == :up) == (@low > 0.0 and @high > 0.0)
+  claim (@movement == :down) == (@low < 0.0 and @high < 0.0)
+
+pub type ShiftCurve { before: Sample, after: Sample, critical: F64 }
+
+pub fn curve_between(take before: Sample, take after: Sample, significance: F64) -> ShiftCurve {
+  sizes = Counts { before: before.values.size, after: after.values.size }
+  ShiftCurve { before, after, critical: critical_value(sizes, significance) }
+}
+
+// Returns the shift at any percentile from 0 to 100.
+pub fn ShiftCurve.at(self, percentile: F64) -> Shift fails Problem {
+  claim succeeds == (0.0 <= percentile <= 100.0)
+
+  if not (0.0 <= percentile <= 100.0) { fail :bad_percentile(percentile) }
+  @shift_at(percentile)
+}
+
+// Returns the shifts at percentiles 1 to 99, in order. If each sample has 1,000 values, it adds 0.1
+// and 99.9, at 10,000 it adds 0.01 and 99.99, and so on.
+pub fn ShiftCurve.points(self) -> List<Shift> {
+  var percentiles = List.filled_by(99, i => F64(i + 1)), one_in = 1000
+  while one_in <= min(@before.values.size, @after.values.size) {
+    percentiles.insert(0, 100.0 / F64(one_in))
+    percentiles.push(100.0 * F64(one_in - 1) / F64(one_in))
+    one_in *= 10
+  }
+
+  percentiles.map(percentile => @shift_at(percentile))
+}
+
+// Returns those of `points` whose whole band lies on one side of zero.
+pub fn ShiftCurve.moved(self) -> List<Shift> {
+  claim every point in result {
+    0.0 < point.low <= point.high or point.low <= point.high < 0.0
+  }
+
+  @points().filter(point => point.movement != :unclear)
+}
+
+fn ShiftCurve.shift_at(self, percentile: F64) -> Shift {
+  before = @before.values[rank_of(percentile, @before.values.size) - 1]
+  after = @after.values[rank_of(percentile, @after.values.size) - 1]
+  shift = after - before
+
+  var band = Band { low: shift, high: shift }
+  band.cover(@band_at_sample_percentile(percentile))
+
+  Band { low, high } = band
+  movement: Movement = if low > 0.0 { :up } else if high < 0.0 { :down } else { :unclear }
+  Shift { percentile, before, after, shift, low, high, movement }
+}
+
+data Band { low: F64, high: F64 }
+
+fn Band.cover(edit self, other: Band) {
+  if other.low < @low { @low = other.low }
+  if other.high > @high { @high = other.high }
+}
+
+// The band of Doksum and Sievers (1976): wherever this value of `before` could be moved to among
+// those of `after`, without opening a critical gap. This is the part that limits false alarms.
+fn ShiftCurve.band_at_sample_percentile(self, percentile: F64) -> Band {
+  sizes = Counts { before: @before.values.size, after: @after.values.size }
+  rank = rank_of(percentile, sizes.before)
+  lowest = first_where(0, sizes.after, after => {
+    seen = Counts { before: rank, after }
+    lead(sizes, seen) <= 0 or log_ratio(sizes, seen) < @critical
+  })
+
+  highest = first_where(1, sizes.after + 1, after => {
+    seen = Counts { before: rank - 1, after }
+    lead(sizes, seen) < 0 and log_ratio(sizes, seen) >= @critical
+  })
+
+  start = ranked(@before, rank)
+  Band { low: ranked(@after, lowest) - start, high: ranked(@after, highest) - start }
+}
+
+// The least rank, from 1, that has this percentage of the values at or below it. Multiplying the
+// percentile by the size instead could round to just past a whole number, and pick the next rank.
+fn rank_of(percentile: F64, size: Size) -> Int {
+  first_where(1, size, rank => 100.0 * F64(rank) / F64(size) >= percentile)
+}
+
+// Nothing bounds what lies beyond either end of a sample.
+fn ranked(sample: Sample, rank: Int) -> F64 {
+  if rank == 0 { return -F64.infinity() }
+  if rank == sample.values.size + 1 { return F64.infinity() }
+  sample.values[rank - 1]
+}

@@ -1,0 +1,61 @@
+import ./helpers { all_deals, ramp }
+
+fn curve_of(before: [F64], after: [F64], significance: F64 = 0.05) -> ShiftCurve {
+  curve_between(Sample(before, :before), Sample(after, :after), significance)
+}
+
+test rank_of {
+  0.0, 10      => 1
+  50.0, 10     => 5
+  50.1, 10     => 6
+  100.0, 10    => 10
+  7.0, 100     => 7
+  99.9, 1000   => 999
+  0.07, 10_000 => 7
+  99.0, 1      => 1
+}
+
+test "a percentile outside 0 to 100 is refused" {
+  expect curve_of([1.0], [2.0]).at(each(-0.1, 100.1, F64.nan())) fails :bad_percentile(_)
+}
+
+test "the points reach as far into the tails as the smaller sample does" {
+  expect curve_of(ramp(999), ramp(1000)).points().map(point => point.percentile) == ramp(99, 1.0)
+  expect curve_of(ramp(10_000), ramp(20_000)).points().map(point => point.percentile)
+    == [0.01, 0.1] + ramp(99, 1.0) + [99.9, 99.99]
+}
+
+test "adding to every value moves the median by that much" {
+  (added, movement) = each((50.0, Movement.up), (-50.0, Movement.down), (5.0, Movement.unclear))
+  median = curve_of(ramp(100, 1.0), ramp(100, 1.0 + added)).at(50.0)
+  expect (median.before, median.after, median.shift) == (50.0, 50.0 + added, added)
+  expect median.movement == movement and median.low < added < median.high
+}
+
+test "samples that are too small to tell have an endless band" {
+  for point in curve_of([1.0, 2.0], [100.0, 200.0]).points() {
+    expect (point.low, point.high, point.movement) == (-F64.infinity(), F64.infinity(), :unclear)
+  }
+}
+
+test "a band that only touches zero hasn't moved" {
+  median = curve_of(List.filled(50, 7.0), List.filled(50, 7.0)).at(50.0)
+  expect (median.low, median.high, median.movement) == (0.0, 0.0, :unclear)
+}
+
+test "the band is where the deals that aren't significant put each value" {
+  (size, other) = each((4, 6), (7, 3), (5, 5))
+  significance = each(0.05, 0.3)
+  accepted = all_deals(ramp(size + other), size)
+    .filter(((a, b)) => weighted_gap.run(helpers.curves_of(a, b)).probability.value > significance)
+
+  // Each value of this `after` is its own rank, and nothing is taken off it.
+  curve = curve_of(List.filled(size, 0.0), ramp(other, 1.0), significance)
+  for i in 0..size {
+    below = accepted.map(((a, b)) => b.count(value => value < a[i])).sorted()
+    (fewest, most) = (below[0], below[below.size - 1])
+    band = curve.band_at_sample_percentile(100.0 * F64(i + 1) / F64(size))
+    expect band.low == if fewest == 0 { -F64.infinity() } else { F64(fewest) }
+    expect band.high == if most == other { F64.infinity() } else { F64(most + 1) }
+  }
+}
