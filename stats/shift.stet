@@ -3,7 +3,7 @@
 import ./curves { Counts, lead }
 import ./sample { Problem, Sample }
 import ./search { first_where }
-import ./weighted_gap { critical_value, log_ratio }
+import ./weighted_gap { critical_value, log_ratio, misfit }
 
 // `unclear` means that the band touches zero. It doesn't mean that the percentile stayed put.
 pub type Movement = up | down | unclear
@@ -68,6 +68,7 @@ fn ShiftCurve.shift_at(self, percentile: F64) -> Shift {
 
   var band = Band { low: shift, high: shift }
   band.cover(@band_at_sample_percentile(percentile))
+  @cover_true_percentile(edit band, percentile)
 
   Band { low, high } = band
   movement: Movement = if low > 0.0 { :up } else if high < 0.0 { :down } else { :unclear }
@@ -98,6 +99,32 @@ fn ShiftCurve.band_at_sample_percentile(self, percentile: F64) -> Band {
 
   start = ranked(@before, rank)
   Band { low: ranked(@after, lowest) - start, high: ranked(@after, highest) - start }
+}
+
+// That band is for the shift at the sample's own percentile, which is only near the true one. If
+// the spread has changed, the two shifts can be far apart. So this also covers each pair of places
+// where the true percentiles could be, going by how well the two fit together.
+fn ShiftCurve.cover_true_percentile(self, edit band: Band, percentile: F64) {
+  (first, end) = plausible_counts(percentile, @before.values.size, @critical)
+  for count in first..end {
+    allowance = @critical - misfit(count, @before.values.size, percentile / 100.0)
+    (lowest, highest) = plausible_counts(percentile, @after.values.size, allowance)
+    if lowest == highest { continue }
+
+    low = ranked(@after, lowest) - ranked(@before, count + 1)
+    high = ranked(@after, highest) - ranked(@before, count)
+    band.cover(Band { low, high })
+  }
+}
+
+// How many of a sample's values could be below the true percentile, with less than this misfit. The
+// range leaves out its end.
+fn plausible_counts(percentile: F64, size: Size, allowance: F64) -> (Int, Int) {
+  height = percentile / 100.0
+  middle = rank_of(percentile, size)
+  first = first_where(0, middle, count => misfit(count, size, height) < allowance)
+  end = first_where(middle, size + 1, count => misfit(count, size, height) >= allowance)
+  (first, end)
 }
 
 // The least rank, from 1, that has this percentage of the values at or below it. Multiplying the

@@ -1,3 +1,4 @@
+import random
 import ./helpers { all_deals, ramp }
 
 fn curve_of(before: [F64], after: [F64], significance: F64 = 0.05) -> ShiftCurve {
@@ -58,4 +59,30 @@ test "the band is where the deals that aren't significant put each value" {
     expect band.low == if fewest == 0 { -F64.infinity() } else { F64(fewest) }
     expect band.high == if most == other { F64.infinity() } else { F64(most + 1) }
   }
+}
+
+test "ten values say nothing about the 99th percentile, however far they moved" {
+  curve = curve_of(ramp(10), ramp(10, 1000.0))
+  expect curve.at(60.0).movement == :up and curve.at(99.0).movement == :unclear
+}
+
+test "a 90% band holds the true shift at every percentile, in 90% of experiments or more" {
+  set_time_limit(120s)
+  (size, other) = each((40, 40), (25, 90))
+  spread = each(0.01, 1.0, 4.0)
+
+  // `before` is uniform, and `after` has a long tail.
+  var rng = random.new(7), misses = 0
+  for _ in 0..100 {
+    before = List.filled_by(size, _ => rng.float())
+    after = List.filled_by(other, _ => -spread * (1.0 - rng.float()).ln())
+    is_held = curve_of(before, after, 0.1).points().all(point => {
+      height = point.percentile / 100.0
+      point.low <= -spread * (1.0 - height).ln() - height <= point.high
+    })
+
+    if not is_held { misses += 1 }
+  }
+
+  expect misses <= 10
 }
