@@ -1,4 +1,7 @@
-// Says whether two samples differ, and which percentiles moved.
+// Says whether two samples differ, and which percentiles moved. Start with `compare`.
+//
+// The samples may be in any order, have different sizes and hold ties. Their values are taken to be
+// independent measurements.
 
 pub module
 
@@ -6,22 +9,64 @@ import ./stats/anderson_darling as ad
 import ./stats/curves { Curves }
 import ./stats/fraction
 import ./stats/kolmogorov_smirnov as ks
+import ./stats/probability as probabilities
 import ./stats/sample { Sample, is_usable }
 import ./stats/shift
-import ./stats/probability
-
-pub type Method = probability.Method
-
-pub type Probability = probability.Probability
+import ./stats/verdict { combined_probability, decide, deciding_level }
+import ./stats/weighted_gap
 
 pub type AndersonDarling = ad.AndersonDarling
 pub type Fraction = fraction.Fraction
 pub type KolmogorovSmirnov = ks.KolmogorovSmirnov
-pub type Problem = sample.Problem
+pub type Method = probabilities.Method
 pub type Movement = shift.Movement
+pub type Probability = probabilities.Probability
+pub type Problem = sample.Problem
 pub type Shift = shift.Shift
 pub type ShiftCurve = shift.ShiftCurve
 pub type Side = sample.Side
+pub type Verdict = verdict.Verdict
+pub type WeightedGap = weighted_gap.WeightedGap
+
+pub data Comparison {
+  verdict: Verdict,
+  // The three tests' probabilities, combined so as to allow for there being three.
+  probability: F64,
+  kolmogorov_smirnov: KolmogorovSmirnov,
+  anderson_darling: AndersonDarling,
+  weighted_gap: WeightedGap,
+  shift_curve: ShiftCurve,
+}
+
+// Compares two samples. `significance`, such as 0.05, is the chance of a false alarm that you
+// accept, for the verdict and all the percentiles together.
+pub fn compare(before: [F64], after: [F64], significance: F64) -> Comparison fails Problem {
+  claim succeeds == (is_usable(before) and is_usable(after) and 0.0 < significance < 1.0)
+  claim if succeeds {
+    (result.verdict == :different) == (result.probability <= significance)
+  }
+
+  check_significance(significance)
+  sorted_before = Sample(before, :before)
+  sorted_after = Sample(after, :after)
+  both = Curves(sorted_before, sorted_after)
+
+  largest = ks.run(both)
+  summed = ad.run(both)
+  weighted = weighted_gap.run(both)
+  probability = combined_probability(
+    largest.probability.value, summed.probability.value, weighted.probability.value,
+  )
+
+  Comparison {
+    verdict: decide(probability, significance),
+    probability,
+    kolmogorov_smirnov: largest,
+    anderson_darling: summed,
+    weighted_gap: weighted,
+    shift_curve: shift.curve_between(sorted_before, sorted_after, deciding_level(significance)),
+  }
+}
 
 // Runs the two-sided Kolmogorov-Smirnov test alone.
 pub fn kolmogorov_smirnov(before: [F64], after: [F64]) -> KolmogorovSmirnov fails Problem {

@@ -39,17 +39,25 @@ pub fn ShiftCurve.at(self, percentile: F64) -> Shift fails Problem {
   @shift_at(percentile)
 }
 
-// Returns the shifts at percentiles 1 to 99, in order. If each sample has 1,000 values, it adds 0.1
-// and 99.9, at 10,000 it adds 0.01 and 99.99, and so on.
+// Returns the shifts at percentiles 1 to 99, in order. As far as the smaller sample reaches, it
+// goes on to 99.5, 99.8, 99.9, 99.95 and so on, and does the same toward 0.
 pub fn ShiftCurve.points(self) -> List<Shift> {
-  var percentiles = List.filled_by(99, i => F64(i + 1)), one_in = 1000
-  while one_in <= min(@before.values.size, @after.values.size) {
-    percentiles.insert(0, 100.0 / F64(one_in))
-    percentiles.push(100.0 * F64(one_in - 1) / F64(one_in))
-    one_in *= 10
+  tails = tail_odds(min(@before.values.size, @after.values.size))
+  lower = tails.reversed().map(one_in => 100.0 / F64(one_in))
+  whole = List.filled_by(99, i => F64(i + 1))
+  upper = tails.map(one_in => 100.0 * F64(one_in - 1) / F64(one_in))
+  (lower + whole + upper).map(percentile => @shift_at(percentile))
+}
+
+// 200, 500, 1,000, 2,000 and so on, up to the size.
+fn tail_odds(size: Size) -> List<Int> {
+  var odds = List<Int>(), decade = 100
+  while decade < size {
+    odds.extend([2 * decade, 5 * decade, 10 * decade])
+    decade *= 10
   }
 
-  percentiles.map(percentile => @shift_at(percentile))
+  odds.filter(one_in => one_in <= size)
 }
 
 // Returns those of `points` whose whole band lies on one side of zero.
