@@ -1,7 +1,11 @@
 // Laws of the public functions, in terms of the caller's own lists. This file is only for proofs.
 
-import ./stats/sample { count_up_to }
-import ./twosample { kolmogorov_smirnov }
+import ./stats/anderson_darling as ad
+import ./stats/curves { Curves, a_swap_mirrors }
+import ./stats/kolmogorov_smirnov as ks
+import ./stats/sample { Sample, count_up_to }
+import ./stats/weighted_gap
+import ./twosample { compare, kolmogorov_smirnov }
 
 // The gap between the cumulative curves at x, times both sizes.
 spec fn scaled_gap(before: [F64], after: [F64], x: F64) -> Int {
@@ -19,5 +23,36 @@ pub proof fn the_gap_is_reached(before: [F64], after: [F64]) {
 pub proof fn no_gap_is_larger(before: [F64], after: [F64], x: F64) {
   claim if kolmogorov_smirnov(before, after) returns found {
     scaled_gap(before, after, x) <= scaled_gap(before, after, found.at)
+  }
+}
+
+pub proof fn a_swap_keeps_every_probability(before: [F64], after: [F64], significance: F64) {
+  claim if compare(before, after, significance) returns a
+      and compare(after, before, significance) returns b {
+    identical(a.kolmogorov_smirnov.probability, b.kolmogorov_smirnov.probability)
+      and identical(a.anderson_darling.probability, b.anderson_darling.probability)
+      and identical(a.weighted_gap.probability, b.weighted_gap.probability)
+      and identical(a.probability, b.probability)
+      and a.verdict == b.verdict
+  }
+
+  if Sample(before, :before) returns x
+      and Sample(after, :after) returns y
+      and Sample(after, :before) returns swapped_y
+      and Sample(before, :after) returns swapped_x
+      and Curves(x, y) returns forward
+      and Curves(swapped_y, swapped_x) returns backward {
+    prove identical(x, swapped_x) and identical(y, swapped_y)
+    a_swap_mirrors(forward, backward, x.values, y.values)
+    ks.is_symmetric(forward, backward)
+    ad.is_symmetric(forward, backward)
+    weighted_gap.is_symmetric(forward, backward)
+  }
+}
+
+pub proof fn compare_reports_the_same_gap(before: [F64], after: [F64], significance: F64) {
+  claim if compare(before, after, significance) returns whole
+      and kolmogorov_smirnov(before, after) returns alone {
+    identical(whole.kolmogorov_smirnov, alone)
   }
 }

@@ -1,10 +1,13 @@
 // The Anderson-Darling test, which adds up the squared gaps between the curves, and gives those in
 // the tails more weight.
 
+part proofs/anderson_darling
+
+import math
 import ./bridge { Moments, Square }
 import ./curves { Counts, Curves, lead }
 import ./halves
-import ./interleavings { Interleavings }
+import ./interleavings { Interleavings, a_swap_keeps_the_interleavings }
 import ./probability { Probability }
 
 // The approximation merges neighboring values into about this many squares, so that its time
@@ -25,14 +28,13 @@ pub fn run(curves: Curves) -> AndersonDarling {
   AndersonDarling { statistic, probability: probability_of(Interleavings(curves), statistic) }
 }
 
-fn statistic_of(curves: Curves) -> F64 {
-  var sum = 0.0, dealt = 0
-  for step in curves.steps {
-    sum += term(curves.sizes, step, step.total() - dealt)
-    dealt = step.total()
-  }
+fn statistic_of(curves: Curves) -> F64 { math.sum(terms_of(curves)) }
 
-  sum
+fn terms_of(curves: Curves) -> List<F64> {
+  List.filled_by(curves.steps.size, i => {
+    dealt = if i == 0 { 0 } else { curves.steps[i - 1].total() }
+    term(curves.sizes, curves.steps[i], curves.steps[i].total() - dealt)
+  })
 }
 
 // What a run of tied values adds to the statistic, if it ends with these counts.

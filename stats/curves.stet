@@ -1,5 +1,7 @@
 // The two cumulative curves, as counts. Every statistic is worked out from these.
 
+part proofs/curves
+
 import ./sample { Sample, count_splits, count_up_to }
 
 // A number of values from each sample.
@@ -25,6 +27,7 @@ pub fn Curves.new(before: Sample, after: Sample) -> Curves {
     invariant seen.before <= sizes.before and seen.after <= sizes.after
     invariant values.size == steps.size and (steps.size > 0 or seen.before + seen.after == 0)
     invariant if steps.size > 0 { steps[steps.size - 1] == seen }
+    invariant is_rising(steps)
     invariant every i, step in steps { step.is_at(values[i], before.values, after.values) }
     invariant every x: F64 {
       has_step_for(steps, x, before.values, after.values)
@@ -91,14 +94,22 @@ pub fn lead(sizes: Counts, seen: Counts) -> Int {
   seen.before * sizes.after - seen.after * sizes.before
 }
 
-// Each step is what counting the samples at its value gives, and no step is missing.
+// Each step is what counting the samples at its value gives, and no step is missing or repeated.
 pub spec fn Curves.describes(self, before: [F64], after: [F64]) -> Bool {
   @sizes.before == before.size
     and @sizes.after == after.size
     and @values.size == @steps.size
     and @steps.size > 0
     and (every i, step in @steps { step.is_at(@values[i], before, after) })
+    and is_rising(@steps)
     and every x: F64 { has_step_for(@steps, x, before, after) }
+}
+
+spec fn is_rising(steps: [Counts]) -> Bool {
+  every j, step in steps {
+    step.before + step.after > 0
+      and every i in 0..j { steps[i].before + steps[i].after < step.before + step.after }
+  }
 }
 
 pub spec fn Counts.is_at(self, x: F64, before: [F64], after: [F64]) -> Bool {
@@ -115,4 +126,14 @@ spec fn is_beyond(seen: Counts, x: F64, before: [F64], after: [F64]) -> Bool {
   count_up_to(before, x) >= seen.before
     and count_up_to(after, x) >= seen.after
     and not seen.is_at(x, before, after)
+}
+
+pub spec fn Counts.mirrors(self, other: Counts) -> Bool {
+  @before == other.after and @after == other.before
+}
+
+pub spec fn Curves.mirrors(self, other: Curves) -> Bool {
+  @sizes.mirrors(other.sizes)
+    and @steps.size == other.steps.size
+    and every i, step in @steps { step.mirrors(other.steps[i]) }
 }

@@ -102,3 +102,9 @@ fn Deal.remove_extremes(edit self, is_extreme: pure fn(Counts) -> Bool) -> F64 {
 
   removed
 }
+
+pub proof fn a_swap_keeps_the_interleavings(forward: Curves, backward: Curves) {
+  require forward.mirrors(backward)
+
+  claim identical(Interleavings(forward), Interleavings(backward))
+}

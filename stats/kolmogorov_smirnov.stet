@@ -3,7 +3,7 @@
 import math { pi, tau }
 import ./curves { Counts, Curves, lead }
 import ./fraction { Fraction }
-import ./interleavings { Interleavings }
+import ./interleavings { Interleavings, a_swap_keeps_the_interleavings }
 import ./probability { Probability }
 
 // The exact count takes time in proportion to the product of the sizes, at worst.
@@ -72,4 +72,14 @@ fn kolmogorov_tail(x: F64) -> F64 {
     for k in reverse 1..=5 { sum = (-2.0 * (F64(k) * x).powi(2)).exp() - sum }
     2.0 * sum
   }
+}
+
+pub proof fn is_symmetric(forward: Curves, backward: Curves) {
+  require forward.mirrors(backward)
+
+  claim if run(forward) returns a and run(backward) returns b {
+    identical(a.probability, b.probability)
+  }
+
+  a_swap_keeps_the_interleavings(forward, backward)
 }

@@ -1,9 +1,11 @@
 // The test behind the band. Like Kolmogorov-Smirnov it goes by one gap between the curves, but it
 // weighs each gap by how unlikely it is at that height, so that a small one in a tail can win.
 
+part proofs/weighted_gap
+
 import math { pi }
 import ./curves { Counts, Curves }
-import ./interleavings { Interleavings }
+import ./interleavings { Interleavings, a_swap_keeps_the_interleavings }
 import ./probability { Probability }
 import ./search { turning_point }
 
@@ -22,7 +24,7 @@ pub data WeightedGap {
 }
 
 pub fn run(curves: Curves) -> WeightedGap {
-  ratios = curves.steps.map(step => log_ratio(curves.sizes, step))
+  ratios = ratios_of(curves)
   widest = ratios.find_max_by(ratio => ratio) else panic("samples aren't empty")
   WeightedGap {
     statistic: ratios[widest],
@@ -36,6 +38,10 @@ pub fn run(curves: Curves) -> WeightedGap {
 pub fn critical_value(sizes: Counts, significance: F64) -> F64 {
   untied = Interleavings.untied(sizes)
   turning_point(statistic => probability_of(untied, statistic).value <= significance)
+}
+
+fn ratios_of(curves: Curves) -> List<F64> {
+  curves.steps.map(step => log_ratio(curves.sizes, step))
 }
 
 pub fn log_ratio(sizes: Counts, seen: Counts) -> F64 {
