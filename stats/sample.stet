@@ -58,7 +58,5 @@ pub proof fn count_splits(values: [F64], x: F64) {
   if values.size > 0 {
     rest = values[..values.size - 1]
     count_splits(rest, x)
-    count_range(rest, value => value <= x)
-    prove count_up_to(values, x) == count_up_to(rest, x) + Int(values[values.size - 1] <= x)
   }
 }

@@ -9,7 +9,6 @@ pub proof fn is_symmetric(forward: Curves, backward: Curves) {
     identical(a.probability, b.probability)
   }
 
-  a_swap_keeps_the_interleavings(forward, backward)
   a_swap_keeps_the_terms(forward, backward)
 }
 

@@ -31,7 +31,6 @@ proof fn a_swap_keeps_a_ratio(sizes: Counts, seen: Counts, swapped_sizes: Counts
   claim identical(log_ratio(sizes, seen), log_ratio(swapped_sizes, swapped))
 
   height = F64(seen.total()) / F64(sizes.total())
-  prove seen.total() == swapped.total() and sizes.total() == swapped_sizes.total()
   addition_commutes(
     misfit(seen.before, sizes.before, height),
     misfit(seen.after, sizes.after, height),
