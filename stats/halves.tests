@@ -10,10 +10,7 @@ test "any 40 values can be counted, however they tie" (seed: Int) {
 }
 
 fn untied(before: Size, after: Size) -> Interleavings {
-  Interleavings {
-    sizes: Counts { before, after },
-    stops: List.filled_by(before + after, i => i + 1),
-  }
+  Interleavings.untied(Counts { before, after })
 }
 
 expect plan_split(untied(20, 20)) == 20

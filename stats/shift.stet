@@ -66,6 +66,8 @@ pub fn ShiftCurve.moved(self) -> List<Shift> {
     0.0 < point.low <= point.high or point.low <= point.high < 0.0
   }
 
+  claim result.size == @points().count(point => point.low > 0.0 or point.high < 0.0)
+
   @points().filter(point => point.movement != :unclear)
 }
 
