@@ -17,3 +17,7 @@
 ## Other rules
 - 0.0 and -0.0 are tied.
 - A probability equal to the significance level counts as significant.
+- A percentile is the least of the sample's own values that has that percentage at or below it. Nothing is interpolated.
+- The band is for the shift between the sources' true percentiles. So it's endless at 0 and 100, and at any percentile that the samples are too small to locate, however far apart they are.
+- Swapping the samples negates each shift, but the band is only roughly mirrored.
+- A probability below about 1e-308 may come out as 0, and a shift too large for a float is infinite.
