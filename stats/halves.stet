@@ -5,15 +5,13 @@
 import ./curves { Counts }
 import ./interleavings { Interleavings }
 import ./probability { Probability }
+import ./runs
 
 // The most partial deals to list. It's enough for any 40 values.
 const max_partials = 1 << 22
 
 // One way to share out some runs of ties. `log_ways` is the log of how many interleavings do so.
 data Partial { before: Int = 0, sum: F64 = 0.0, log_ways: F64 = 0.0 }
-
-// A run of tied values, and how many values its half has dealt when it gets there.
-data Run { dealt: Int, tied: Int }
 
 // `term` is given the counts at the end of a run of ties, and the run's size. Returns none if there
 // would be too many partial deals to list.
@@ -27,14 +25,14 @@ pub fn share_adding_up_to(
 
   var fronts: List<Partial> = [Partial {}]
   for index in 0..split {
-    run = run_from_front(interleavings, index)
+    run = runs.run_from_front(interleavings, index)
     fronts = extended(fronts, run, sizes)
     add_terms(edit fronts, interleavings.stops[index], seen => term(seen, run.tied))
   }
 
   var backs: List<Partial> = [Partial {}]
   for index in reverse split..interleavings.stops.size {
-    run = run_from_back(interleavings, index)
+    run = runs.run_from_back(interleavings, index)
     add_terms(edit backs, run.dealt, unseen => term(sizes.minus(unseen), run.tied))
     backs = extended(backs, run, sizes)
   }
@@ -48,18 +46,18 @@ fn plan_split(interleavings: Interleavings) -> Int? {
   var fronts = Map.of_pairs([(0, 1)]), backs = Map.of_pairs([(0, 1)])
   var front_end = 0, back_start = interleavings.stops.size, listed = 0
   while front_end < back_start {
-    front_run = run_from_front(interleavings, front_end)
-    back_run = run_from_back(interleavings, back_start - 1)
-    front_count = count_when_extended(fronts, front_run, sizes)
-    back_count = count_when_extended(backs, back_run, sizes)
+    front_run = runs.run_from_front(interleavings, front_end)
+    back_run = runs.run_from_back(interleavings, back_start - 1)
+    front_count = runs.count_when_extended(fronts, front_run, sizes)
+    back_count = runs.count_when_extended(backs, back_run, sizes)
     listed += min(front_count, back_count)
     if listed > max_partials { return none }
 
     if front_count <= back_count {
-      fronts = extended_tally(fronts, front_run, sizes)
+      fronts = runs.extended_tally(fronts, front_run, sizes)
       front_end += 1
     } else {
-      backs = extended_tally(backs, back_run, sizes)
+      backs = runs.extended_tally(backs, back_run, sizes)
       back_start -= 1
     }
   }
@@ -67,46 +65,8 @@ fn plan_split(interleavings: Interleavings) -> Int? {
   front_end
 }
 
-fn run_from_front(interleavings: Interleavings, index: Int) -> Run {
-  start = if index == 0 { 0 } else { interleavings.stops[index - 1] }
-  Run { dealt: start, tied: interleavings.stops[index] - start }
-}
-
-fn run_from_back(interleavings: Interleavings, index: Int) -> Run {
-  dealt = interleavings.sizes.total() - interleavings.stops[index]
-  Run { dealt, tied: run_from_front(interleavings, index).tied }
-}
-
-// The least and the most that `before` can grow to in this run, without overfilling either sample.
-fn Run.outcomes(self, before: Int, sizes: Counts) -> (Int, Int) {
-  (max(before, @dealt + @tied - sizes.after), min(before + @tied, sizes.before))
-}
-
-// How many partial deals there are with each value of `before`.
-type Tally = Map<Int, Int>
-
-fn count_when_extended(tally: Tally, run: Run, sizes: Counts) -> Int {
-  var total = 0
-  for before, count in tally {
-    (least, most) = run.outcomes(before, sizes)
-    total += count * (most - least + 1)
-  }
-
-  total
-}
-
-fn extended_tally(tally: Tally, run: Run, sizes: Counts) -> Tally {
-  var longer = Tally()
-  for before, count in tally {
-    (least, most) = run.outcomes(before, sizes)
-    for outcome in least..=most { longer.get_or_insert(outcome, 0) += count }
-  }
-
-  longer
-}
-
-fn extended(partials: [Partial], run: Run, sizes: Counts) -> List<Partial> {
-  log_choices = log_binomials(run.tied, min(run.tied, sizes.before))
+fn extended(partials: [Partial], run: runs.Run, sizes: Counts) -> List<Partial> {
+  log_choices = runs.log_binomials(run.tied, min(run.tied, sizes.before))
   var longer = List<Partial>()
   for partial in partials {
     (least, most) = run.outcomes(partial.before, sizes)
@@ -126,7 +86,7 @@ fn add_terms(edit partials: [Partial], dealt: Int, term: pure fn(Counts) -> F64)
 }
 
 fn share_of_pairs(fronts: [Partial], backs: [Partial], sizes: Counts, threshold: F64) -> F64 {
-  log_all_ways = log_binomials(sizes.total(), sizes.before)[sizes.before]
+  log_all_ways = runs.log_binomials(sizes.total(), sizes.before)[sizes.before]
   backs_by_count = backs.group_by(back => back.before)
   var reaching = 0.0, short = 0.0
   for before, group in fronts.group_by(front => front.before) {
@@ -156,11 +116,4 @@ fn Ranking.new(partials: [Partial]) -> Ranking {
   }
 
   Ranking { sums: ranked.map(partial => partial.sum), ways_from, log_unit }
-}
-
-// The log of "n choose k", for each k from 0 to `last`.
-fn log_binomials(n: Int, last: Int) -> List<F64> {
-  var logs: List<F64> = [0.0]
-  for k in 1..=last { logs.push(logs[k - 1] + (F64(n - k + 1) / F64(k)).ln()) }
-  logs
 }
