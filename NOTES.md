@@ -1,7 +1,7 @@
 # Notes
 
 ## Open questions
-- **Which test gives the verdict?** The spec names two tests and a band, and asks for one verdict. Here all three vote, by Simes' rule, and share the one significance level. The band votes because it sees a change in the slowest 1% or 2% that both tests miss. The price is that one probability just under the level isn't enough.
+- **Which test gives the verdict?** The spec names two tests and a band, and asks for one verdict. Here the least of the three probabilities decides, after allowing for there being three. The band votes because it sees a change in the slowest 1% or 2% that both tests miss. The price is that one probability just under the level usually isn't enough: beyond the smallest samples, it has to reach a third of the level. Simes' rule asks less, but breaks rule 5.
 - **Which band?** The spec doesn't say. The usual one, from the Kolmogorov-Smirnov gap, is blind in the tails, which are what the spec cares about. So this one weighs each gap by its likelihood ratio.
 - **Which Anderson-Darling statistic, when values tie?** The one that steps over ties together, as the spec asks of the largest gap, and not the one that uses midranks.
 

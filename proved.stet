@@ -2,6 +2,7 @@
 
 import ./stats/anderson_darling as ad
 import ./stats/curves { Curves, a_swap_mirrors }
+import ./stats/interleavings { a_swap_keeps_the_interleavings }
 import ./stats/kolmogorov_smirnov as ks
 import ./stats/sample { Sample, count_up_to }
 import ./stats/weighted_gap
@@ -44,6 +45,7 @@ pub proof fn a_swap_keeps_every_probability(before: [F64], after: [F64], signifi
       and Curves(swapped_y, swapped_x) returns backward {
     prove identical(x, swapped_x) and identical(y, swapped_y)
     a_swap_mirrors(forward, backward, x.values, y.values)
+    a_swap_keeps_the_interleavings(forward, backward)
     ks.is_symmetric(forward, backward)
     ad.is_symmetric(forward, backward)
     weighted_gap.is_symmetric(forward, backward)

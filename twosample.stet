@@ -8,6 +8,7 @@ pub module
 import ./stats/anderson_darling as ad
 import ./stats/curves { Curves }
 import ./stats/fraction
+import ./stats/interleavings { Interleavings }
 import ./stats/kolmogorov_smirnov as ks
 import ./stats/probability as probabilities
 import ./stats/sample { Sample, is_usable }
@@ -55,7 +56,10 @@ pub fn compare(before: [F64], after: [F64], significance: F64) -> Comparison fai
   summed = ad.run(both)
   weighted = weighted_gap.run(both)
   probability = combined_probability(
-    largest.probability.value, summed.probability.value, weighted.probability.value,
+    Interleavings(both),
+    largest.probability,
+    summed.probability,
+    weighted.probability,
   )
 
   Comparison {

@@ -1,5 +1,5 @@
 import random
-import ./stats/helpers { SmallSample, all_deals, floats, ramp }
+import ./stats/helpers { SmallSample, all_deals, binomial, floats, ramp, tie_patterns, tied_deals }
 
 fn response_times(edit rng: random.Rng, size: Size) -> List<F64> {
   List.filled_by(size, _ => 100.0 * (0.3 * rng.normal()).exp())
@@ -90,4 +90,39 @@ test "over every deal of a few values, false alarms stay within every level" {
   expect comparisons.all(
     found => found.verdict == :different or found.shift_curve.moved().is_empty()
   )
+}
+
+// The most that the false alarm rate exceeds any level by, over every deal, as a share of the
+// level.
+fn excess_alarms(copies: [Int], size: Int) -> F64 {
+  found = tied_deals(copies, size)
+    .map(deal => (compare(deal.before, deal.after, 0.05).probability, deal.ways))
+
+  var alarms = 0, excess = 0.0
+  for (level, ways) in found.sorted() {
+    alarms += ways
+    excess = max(excess, F64(alarms) / F64(binomial(copies.sum(), size)) / level - 1.0)
+  }
+
+  excess
+}
+
+test "false alarms stay within every level, however eight values tie" {
+  set_time_limit(120s)
+  size = each(1..=4)
+  for copies in tie_patterns(8) { expect excess_alarms(copies, size) == 0.0 }
+}
+
+test "false alarms stay within every level, for the ties that Simes' rule gets wrong" {
+  set_time_limit(120s)
+  expect excess_alarms([1, 3, 5, 3, 2], 6) == 0.0
+
+  // This has too many deals for a share to be rounded to a whole number of them.
+  expect excess_alarms([2, 3, 1, 57, 4, 29], 8) <= 1e-12
+}
+
+test "false alarms stay within every level, where there are too many deals to list" {
+  set_time_limit(120s)
+  expect excess_alarms(List.filled(200, 1), 1) == 0.0
+  expect excess_alarms(List.filled_by(46, i => 1 + i % 3), 2) == 0.0
 }

@@ -38,7 +38,7 @@ fn terms_of(curves: Curves) -> List<F64> {
 }
 
 // What a run of tied values adds to the statistic, if it ends with these counts.
-fn term(sizes: Counts, seen: Counts, tied: Int) -> F64 {
+pub fn term(sizes: Counts, seen: Counts, tied: Int) -> F64 {
   unseen = sizes.total() - seen.total()
   if unseen == 0 { return 0.0 }
 
@@ -50,8 +50,11 @@ fn probability_of(interleavings: Interleavings, statistic: F64) -> Probability {
   exact_probability(interleavings, statistic) else approximate_probability(interleavings, statistic)
 }
 
+// The least statistic that counts as being as extreme as this one.
+pub fn least_equal_to(statistic: F64) -> F64 { statistic * (1.0 - rounding_allowance) }
+
 fn exact_probability(interleavings: Interleavings, statistic: F64) -> Probability? {
-  threshold = statistic * (1.0 - rounding_allowance)
+  threshold = least_equal_to(statistic)
   sizes = interleavings.sizes
   halves.share_adding_up_to(interleavings, threshold, (seen, tied) => term(sizes, seen, tied))
 }

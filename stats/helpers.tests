@@ -30,6 +30,44 @@ pub fn all_deals(pooled: [F64], size: Int) -> List<(List<F64>, List<F64>)> {
   deals
 }
 
+// `ways` is how many deals give these samples, since they only exchange tied values.
+pub data TiedDeal { before: List<F64> = [], after: List<F64> = [], ways: Int = 1 }
+
+// Like `all_deals`, for a pool with `copies[i]` copies of each value i, but with no repeats.
+pub fn tied_deals(copies: [Int], size: Int) -> List<TiedDeal> {
+  other = copies.sum() - size
+  var deals: List<TiedDeal> = [TiedDeal {}]
+  for value, tied in copies {
+    longer = deals.flat_map(deal => List.filled_by(min(tied, size) + 1, taken => TiedDeal {
+      before: deal.before + List.filled(taken, F64(value)),
+      after: deal.after + List.filled(tied - taken, F64(value)),
+      ways: deal.ways * binomial(tied, taken),
+    }))
+
+    deals = longer.filter(deal => deal.before.size <= size and deal.after.size <= other)
+  }
+
+  deals
+}
+
+pub fn binomial(n: Int, k: Int) -> Int {
+  var ways = 1
+  for i in 1..=k { ways = ways * (n - k + i) / i }
+  ways
+}
+
+// Every way in which this many values can tie, as the number of copies of each.
+pub fn tie_patterns(total: Int) -> List<List<Int>> {
+  List.filled_by(1 << (total - 1), mask => {
+    var copies: List<Int> = [1]
+    for i in 0..total - 1 {
+      if ((mask >> i) & 1) == 1 { copies[copies.size - 1] += 1 } else { copies.push(1) }
+    }
+
+    copies
+  })
+}
+
 // A p-value by its definition.
 pub fn plain_probability(before: [F64], after: [F64], statistic: fn([F64], [F64]) -> F64) -> F64 {
   observed = statistic(before, after)

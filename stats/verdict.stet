@@ -1,16 +1,30 @@
 // Turns the three tests into one verdict. Trusting each at the whole significance level would raise
 // about twice as many false alarms as the caller allowed.
 
+import ./interleavings { Interleavings }
+import ./joint
+import ./probability { Probability }
+
 // `no_difference_found` isn't evidence that there's none, since the samples may just be too small.
 pub type Verdict = different | no_difference_found
 
-// Simes' rule. It takes one test at a third of the level, two at two thirds, or all three at the
-// whole level. It's meant for tests that tend to agree, as these do.
-pub fn combined_probability(a: F64, b: F64, c: F64) -> F64 {
-  least = min(min(a, b), c)
-  middle = max(min(a, b), min(max(a, b), c))
-  greatest = max(max(a, b), c)
-  min(min(3.0 * least, 1.5 * middle), greatest)
+// The chance that the least of the three probabilities would be this small, if nothing changed
+// (Westfall and Young, 1993). Where that can't be counted, it's at most three times the least
+// (Bonferroni). Simes' rule would give less, but raises too many false alarms with some ties.
+pub fn combined_probability(
+  interleavings: Interleavings,
+  largest: Probability,
+  summed: Probability,
+  weighted: Probability,
+) -> F64 {
+  least = min(min(largest.value, summed.value), weighted.value)
+  bound = min(3.0 * least, 1.0)
+  if [largest, summed, weighted].any(each => each.method == :approximate) { return bound }
+
+  counted = joint.share_significant(interleavings, least) else return bound
+
+  // Only rounding could take it outside these.
+  min(max(counted, least), bound)
 }
 
 pub fn decide(probability: F64, significance: F64) -> Verdict {

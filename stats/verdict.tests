@@ -1,10 +1,24 @@
-test "it takes one test at a third of the level, two at two thirds, or all three" {
+import ./curves { Counts }
+
+fn exact(value: F64) -> Probability { Probability { value, method: :exact } }
+
+// Combines the probabilities of samples that have too many deals to list.
+fn uncounted(largest: Probability, summed: Probability, weighted: Probability) -> F64 {
+  combined_probability(
+    Interleavings.untied(Counts { before: 15, after: 15 }),
+    largest,
+    summed,
+    weighted,
+  )
+}
+
+test "where the deals can't be listed, it takes one test at a third of the level" {
   chances = [0.0, 1.0 / 64.0, 1.1 / 64.0, 2.0 / 64.0, 2.1 / 64.0, 3.0 / 64.0, 3.1 / 64.0, 1.0]
   for a in chances {
     for b in chances {
       for c in chances {
-        is_enough = [1, 2, 3].any(k => [a, b, c].count(chance => chance <= F64(k) / 64.0) >= k)
-        expect (decide(combined_probability(a, b, c), 3.0 / 64.0) == :different) == is_enough
+        verdict = decide(uncounted(exact(a), exact(b), exact(c)), 3.0 / 64.0)
+        expect (verdict == :different) == [a, b, c].any(chance => chance <= 1.0 / 64.0)
       }
     }
   }
@@ -15,6 +29,6 @@ test "one test at the deciding level settles the verdict, whichever way a third 
     significance = F64(thousandths) / 1000.0
     level = deciding_level(significance)
     expect level.is_near(significance / 3.0, 1e-16)
-    expect decide(combined_probability(1.0, 1.0, level), significance) == :different
+    expect decide(uncounted(exact(1.0), exact(1.0), exact(level)), significance) == :different
   }
 }

@@ -71,8 +71,11 @@ fn probability_of(interleavings: Interleavings, statistic: F64) -> Probability {
   }
 }
 
+// The least statistic that counts as being as extreme as this one.
+pub fn least_equal_to(statistic: F64) -> F64 { statistic - rounding_allowance }
+
 fn exact_probability(interleavings: Interleavings, statistic: F64) -> Probability {
-  threshold = statistic - rounding_allowance
+  threshold = least_equal_to(statistic)
   interleavings.share_reaching(seen => log_ratio(interleavings.sizes, seen) >= threshold)
 }
 
