@@ -126,3 +126,33 @@ test "false alarms stay within every level, where there are too many deals to li
   expect excess_alarms(List.filled(200, 1), 1) == 0.0
   expect excess_alarms(List.filled_by(46, i => 1 + i % 3), 2) == 0.0
 }
+
+// The chance that a sample of this size gets `count` of the pool's `marked` values.
+fn hypergeometric(total: Int, marked: Int, size: Int, count: Int) -> F64 {
+  var chance = F64(binomial(size, count))
+  for i in 0..size {
+    chance *= F64(if i < count { marked - i } else { total - marked - (i - count) })
+      / F64(total - i)
+  }
+
+  chance
+}
+
+// Anderson-Darling's approximation is far too small here. These alarms are too rare to wait for, so
+// this draws deals with each number of zeros in turn, and weighs them by its chance.
+test "false alarms stay within a strict level, when most values are zero" {
+  set_time_limit(120s)
+  var rng = random.new(1), others = ramp(45, 1.0), rate = 0.0
+  for count in 0..=30 {
+    for _ in 0..8 {
+      rng.shuffle(edit others)
+      before = List.filled(30 - count, 0.0) + others[..count]
+      after = List.filled(425 + count, 0.0) + others[count..]
+      found = compare(before, after, 1e-6)
+      expect found.anderson_darling.probability.method == :approximate
+      if found.verdict == :different { rate += hypergeometric(500, 45, 30, count) / 8.0 }
+    }
+  }
+
+  expect 1e-8 <= rate <= 1e-6
+}

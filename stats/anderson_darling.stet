@@ -9,6 +9,7 @@ import ./curves { Counts, Curves, lead }
 import ./halves
 import ./interleavings { Interleavings, a_swap_keeps_the_interleavings }
 import ./probability { Probability }
+import ./runs { run_from_front }
 
 // The approximation merges neighboring values into about this many squares, so that its time
 // doesn't grow with the samples.
@@ -70,6 +71,18 @@ fn approximate_probability(interleavings: Interleavings, statistic: F64) -> Prob
   relative = statistic / moments.mean
   stretched = moments.mean * min(1.0 + (relative - 1.0) * stretch, relative.pow(stretch))
   Probability { value: bridge.upper_tail(squares, stretched), method: :approximate }
+}
+
+// Below this, the approximation is too rough to base a verdict on. A tie multiplies its term by its
+// size, which gives the statistic rare jumps that a Brownian bridge doesn't have. The third was
+// chosen against the true false alarm rates of tied pools, where an eighth was too little.
+pub fn least_trusted(interleavings: Interleavings) -> F64 {
+  var tied = 1
+  for index in 0..interleavings.stops.size {
+    tied = max(tied, run_from_front(interleavings, index).tied)
+  }
+
+  if tied == 1 { 0.0 } else { F64(tied) / F64(interleavings.sizes.total()) / 3.0 }
 }
 
 // The statistic's true variance, from the fourth moments of sampling without replacement.

@@ -1,5 +1,6 @@
 import math
 import ./helpers { SmallSample, all_deals, curves_of, floats, height, plain_probability, ramp }
+import ./search { turning_point }
 
 // The integral of (F - G)^2 / (H * (1 - H)) over the pooled curve H, times m * n / (m + n).
 fn plain_statistic(before: [F64], after: [F64]) -> F64 {
@@ -82,4 +83,64 @@ test "the mean and the variance are those of every deal" (a: SmallSample, b: Sma
   moments = bridge.moments(squares_of(interleavings))
   expect moments.mean.is_near(mean, 1e-12)
   expect variance_over_deals(interleavings.sizes, moments).is_near(variance, 1e-12)
+}
+
+// The chance of a statistic this large, for pools too large to count exactly. `short[i][j]` is the
+// chance that `before` has i values so far, and that the sum is j 400ths of the way there.
+fn probability_on_a_grid(interleavings: Interleavings, statistic: F64) -> F64 {
+  sizes = interleavings.sizes
+  var short = List.filled(sizes.before + 1, [0.0; 400]), dealt = 0
+  short[0][0] = 1.0
+  for stop in interleavings.stops {
+    for place in dealt..stop {
+      for i in reverse 0..sizes.before {
+        for j in 0..400 {
+          taken = short[i][j] * min(F64(sizes.before - i) / F64(sizes.total() - place), 1.0)
+          short[i][j] -= taken
+          short[i + 1][j] += taken
+        }
+      }
+    }
+
+    for before in max(0, stop - sizes.after)..=min(stop, sizes.before) {
+      added = term(sizes, Counts { before, after: stop - before }, stop - dealt)
+      slide(edit short[before], 400.0 * added / statistic)
+    }
+
+    dealt = stop
+  }
+
+  1.0 - math.sum(short[sizes.before])
+}
+
+// Moves each chance up by this distance, split between the two nearest cells.
+fn slide(edit cells: [F64], distance: F64) {
+  (whole, part) = (Int(distance), distance - distance.floor())
+  for j in reverse 0..cells.size {
+    chance = replace(edit cells[j], 0.0)
+    if j + whole < cells.size { cells[j + whole] += chance * (1.0 - part) }
+    if j + whole + 1 < cells.size { cells[j + whole + 1] += chance * part }
+  }
+}
+
+test "the grid agrees with the exact count" {
+  interleavings = Interleavings(curves_of(ramp(5), ramp(30) + List.filled(20, 27.0)))
+  exact = exact_probability(interleavings, 3.0) else panic("these sizes are small")
+  expect (probability_on_a_grid(interleavings, 3.0) / exact.value).is_near(1.0, 0.02)
+}
+
+test "a trusted approximation is over a third of the truth, even with a tie just under the top" {
+  set_time_limit(120s)
+  (before, total) = each((3, 1000), (6, 1000), (10, 300), (40, 150))
+  end = total - each(1, 2)
+  tied = each(4, 20, 100)
+  interleavings = Interleavings {
+    sizes: Counts { before, after: total - before },
+    stops: List.filled_by(total, i => i + 1).filter(stop => stop <= end - tied or stop >= end),
+  }
+
+  for trusted in [least_trusted(interleavings), 2.0 * least_trusted(interleavings)] {
+    statistic = turning_point(x => approximate_probability(interleavings, x).value <= trusted)
+    expect probability_on_a_grid(interleavings, statistic) <= 3.0 * trusted
+  }
 }

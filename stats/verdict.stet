@@ -1,6 +1,7 @@
 // Turns the three tests into one verdict. Trusting each at the whole significance level would raise
 // about twice as many false alarms as the caller allowed.
 
+import ./anderson_darling as ad
 import ./interleavings { Interleavings }
 import ./joint
 import ./probability { Probability }
@@ -17,7 +18,12 @@ pub fn combined_probability(
   summed: Probability,
   weighted: Probability,
 ) -> F64 {
-  least = min(min(largest.value, summed.value), weighted.value)
+  trusted = match summed.method {
+    :exact => summed.value
+    :approximate => max(summed.value, ad.least_trusted(interleavings))
+  }
+
+  least = min(min(largest.value, trusted), weighted.value)
   bound = min(3.0 * least, 1.0)
   if [largest, summed, weighted].any(each => each.method == :approximate) { return bound }
 

@@ -32,3 +32,20 @@ test "one test at the deciding level settles the verdict, whichever way a third 
     expect decide(uncounted(exact(1.0), exact(1.0), exact(level)), significance) == :different
   }
 }
+
+test "an approximate Anderson-Darling has no say at levels below the largest tie's share" {
+  rough = Probability { value: 1e-9, method: :approximate }
+  expect uncounted(exact(1.0), rough, exact(1.0)) == 3.0 * 1e-9
+
+  // A quarter of the values tie, at the bottom, in the middle or at the top.
+  start = each(0, 30, 75)
+  tied = Interleavings {
+    sizes: Counts { before: 50, after: 50 },
+    stops: List.filled_by(100, i => i + 1).filter(stop => stop <= start or stop >= start + 25),
+  }
+
+  expect combined_probability(tied, exact(1.0), rough, exact(1.0)) == 0.25
+  expect combined_probability(tied, exact(1.0), exact(1e-9), exact(1.0)) == 3.0 * 1e-9
+  expect combined_probability(tied, rough, rough, exact(1.0)) == 3.0 * 1e-9
+  expect combined_probability(tied, exact(1.0), rough, rough) == 3.0 * 1e-9
+}
