@@ -58,3 +58,19 @@ pub proof fn compare_reports_the_same_gap(before: [F64], after: [F64], significa
     identical(whole.kolmogorov_smirnov, alone)
   }
 }
+
+pub proof fn nothing_moves_without_a_difference(
+  before: [F64],
+  after: [F64],
+  significance: F64,
+  percentile: F64,
+) {
+  claim if compare(before, after, significance) returns found
+      and found.verdict == :no_difference_found {
+    (if found.shift_curve.at(percentile) returns point { point.movement == :unclear })
+      and (if found.shift_curve.points() returns points {
+        every point in points { point.movement == :unclear }
+      })
+      and (if found.shift_curve.moved() returns moved { moved.is_empty() })
+  }
+}

@@ -62,13 +62,19 @@ pub fn compare(before: [F64], after: [F64], significance: F64) -> Comparison fai
     weighted.probability,
   )
 
+  decided = decide(probability, significance)
+  var curve = shift.curve_between(sorted_before, sorted_after, deciding_level(significance))
+
+  // At that level the band already agrees with the verdict, unless rounding comes between them.
+  if decided == :no_difference_found { shift.hold_zero(edit curve) }
+
   Comparison {
-    verdict: decide(probability, significance),
+    verdict: decided,
     probability,
     kolmogorov_smirnov: largest,
     anderson_darling: summed,
     weighted_gap: weighted,
-    shift_curve: shift.curve_between(sorted_before, sorted_after, deciding_level(significance)),
+    shift_curve: curve,
   }
 }
 

@@ -24,12 +24,15 @@ pub type Shift {
   claim (@movement == :up) == (@low > 0.0 and @high > 0.0)
   claim (@movement == :down) == (@low < 0.0 and @high < 0.0)
 
-pub type ShiftCurve { before: Sample, after: Sample, critical: F64 }
+pub type ShiftCurve { before: Sample, after: Sample, critical: F64, holds_zero: Bool = false }
 
 pub fn curve_between(take before: Sample, take after: Sample, significance: F64) -> ShiftCurve {
   sizes = Counts { before: before.values.size, after: after.values.size }
   ShiftCurve { before, after, critical: critical_value(sizes, significance) }
 }
+
+// Stretches the band to zero wherever it falls short, so that no percentile moves.
+pub fn hold_zero(edit curve: ShiftCurve) { curve.holds_zero = true }
 
 // Returns the shift at any percentile from 0 to 100.
 pub fn ShiftCurve.at(self, percentile: F64) -> Shift fails Problem {
@@ -42,6 +45,10 @@ pub fn ShiftCurve.at(self, percentile: F64) -> Shift fails Problem {
 // Returns the shifts at percentiles 1 to 99, in order. As far as the smaller sample reaches, it
 // goes on to 99.5, 99.8, 99.9, 99.95 and so on, and does the same toward 0.
 pub fn ShiftCurve.points(self) -> List<Shift> {
+  claim if @holds_zero {
+    every point in result { point.movement == :unclear }
+  }
+
   tails = tail_odds(min(@before.values.size, @after.values.size))
   lower = tails.reversed().map(one_in => 100.0 / F64(one_in))
   whole = List.filled_by(99, i => F64(i + 1))
@@ -67,11 +74,14 @@ pub fn ShiftCurve.moved(self) -> List<Shift> {
   }
 
   claim result.size == @points().count(point => point.low > 0.0 or point.high < 0.0)
+  claim if @holds_zero { result.is_empty() }
 
   @points().filter(point => point.movement != :unclear)
 }
 
 fn ShiftCurve.shift_at(self, percentile: F64) -> Shift {
+  claim if @holds_zero { result.movement == :unclear }
+
   before = @before.values[rank_of(percentile, @before.values.size) - 1]
   after = @after.values[rank_of(percentile, @after.values.size) - 1]
   shift = after - before
@@ -79,6 +89,7 @@ fn ShiftCurve.shift_at(self, percentile: F64) -> Shift {
   var band = Band { low: shift, high: shift }
   band.cover(@band_at_sample_percentile(percentile))
   @cover_true_percentile(edit band, percentile)
+  if @holds_zero { band.cover(Band { low: 0.0, high: 0.0 }) }
 
   Band { low, high } = band
   movement: Movement = if low > 0.0 { :up } else if high < 0.0 { :down } else { :unclear }

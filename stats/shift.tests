@@ -86,3 +86,44 @@ test "a 90% band holds the true shift at every percentile, in 90% of experiments
 
   expect misses <= 10
 }
+
+// Tries every rank, on the narrower of the two bands that make up the caller's.
+fn leaves_out_zero(curve: ShiftCurve) -> Bool {
+  size = curve.before.values.size
+  ramp(size, 1.0).any(rank => {
+    band = curve.band_at_sample_percentile(100.0 * rank / F64(size))
+    band.low > 0.0 or band.high < 0.0
+  })
+}
+
+// `compare` forces the band to agree with its verdict, which could hide one that's too narrow.
+test "the band leaves out zero just when its test is significant, whether exact or approximate" {
+  set_time_limit(120s)
+  (size, other) = each((40, 60), (300, 200), (25, 20_000), (20_000, 150), (10_001, 12_000))
+  (from, direction) = each((-9.0, 1.0), (-9.0, -1.0), (1.0, 3.0))
+  is_rounded = each(false, true)
+
+  var rng = random.new(3)
+  added = direction * 4.0 / F64(min(size, other)).sqrt()
+  scale = if is_rounded { 5.0 } else { 1e12 }
+  before = List.filled_by(size, _ => (scale * rng.normal()).round())
+  after = List
+    .filled_by(other, _ => rng.normal())
+    .map(value => (scale * if value > from { value + added } else { value }).round())
+
+  probability = weighted_gap.run(helpers.curves_of(before, after)).probability
+  expect (probability.method == :approximate) == (size + other > 20_000)
+  expect not leaves_out_zero(curve_of(before, after, 0.999_999 * probability.value))
+
+  // The band supposes that there are no ties, so with them it may need a more generous level.
+  expect is_rounded or leaves_out_zero(curve_of(before, after, 1.000_1 * probability.value))
+}
+
+test "holding zero stretches one end of the band, and leaves the shift alone" {
+  var curve = curve_of(ramp(100), ramp(100, each(50.0, -50.0)))
+  free = curve.at(50.0)
+  hold_zero(edit curve)
+  held = curve.at(50.0)
+  expect (held.low, held.shift, held.high) == (min(free.low, 0.0), free.shift, max(free.high, 0.0))
+  expect free.movement != :unclear and curve.moved().is_empty()
+}
