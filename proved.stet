@@ -6,7 +6,7 @@ import ./stats/interleavings { a_swap_keeps_the_interleavings }
 import ./stats/kolmogorov_smirnov as ks
 import ./stats/sample { Sample, count_up_to }
 import ./stats/weighted_gap
-import ./twosample { compare, kolmogorov_smirnov }
+import ./twosample { ShiftCurve, compare, kolmogorov_smirnov }
 
 // The gap between the cumulative curves at x, times both sizes.
 spec fn scaled_gap(before: [F64], after: [F64], x: F64) -> Int {
@@ -72,5 +72,23 @@ pub proof fn nothing_moves_without_a_difference(
         every point in points { point.movement == :unclear }
       })
       and (if found.shift_curve.moved() returns moved { moved.is_empty() })
+  }
+}
+
+// `compare` and `shift_curve` both claim what this requires.
+pub proof fn shifts_are_between_the_callers_percentiles(
+  curve: ShiftCurve,
+  before: [F64],
+  after: [F64],
+  percentile: F64,
+) {
+  require curve.is_between(before, after)
+
+  claim if curve.at(percentile) returns point {
+    point.percentile == percentile and point.is_between(before, after)
+  }
+
+  claim if curve.points() returns points {
+    every point in points { point.is_between(before, after) }
   }
 }

@@ -43,6 +43,7 @@ pub data Comparison {
 // accept, for the verdict and all the percentiles together.
 pub fn compare(before: [F64], after: [F64], significance: F64) -> Comparison fails Problem {
   claim succeeds == (is_usable(before) and is_usable(after) and 0.0 < significance < 1.0)
+  claim if succeeds { result.shift_curve.is_between(before, after) }
   claim if succeeds {
     (result.verdict == :different) == (result.probability <= significance)
   }
@@ -95,6 +96,7 @@ pub fn anderson_darling(before: [F64], after: [F64]) -> AndersonDarling fails Pr
 // Works out the shift curve alone, whose band then has the whole significance level to itself.
 pub fn shift_curve(before: [F64], after: [F64], significance: F64) -> ShiftCurve fails Problem {
   claim succeeds == (is_usable(before) and is_usable(after) and 0.0 < significance < 1.0)
+  claim if succeeds { result.is_between(before, after) }
 
   check_significance(significance)
   shift.curve_between(Sample(before, :before), Sample(after, :after), significance)

@@ -1,7 +1,9 @@
 // How far each percentile moved, with a band that holds for all percentiles at once.
 
+part proofs/shift
+
 import ./curves { Counts, lead }
-import ./sample { Problem, Sample }
+import ./sample { Problem, Sample, count_splits, count_up_to, is_percentile, reaches }
 import ./search { first_where }
 import ./weighted_gap { critical_value, log_ratio, misfit }
 
@@ -24,7 +26,15 @@ pub type Shift {
   claim (@movement == :up) == (@low > 0.0 and @high > 0.0)
   claim (@movement == :down) == (@low < 0.0 and @high < 0.0)
 
+pub spec fn Shift.is_between(self, before: [F64], after: [F64]) -> Bool {
+  is_percentile(@before, before, @percentile) and is_percentile(@after, after, @percentile)
+}
+
 pub type ShiftCurve { before: Sample, after: Sample, critical: F64, holds_zero: Bool = false }
+
+pub spec fn ShiftCurve.is_between(self, before: [F64], after: [F64]) -> Bool {
+  @before.has_percentiles_of(before) and @after.has_percentiles_of(after)
+}
 
 pub fn curve_between(take before: Sample, take after: Sample, significance: F64) -> ShiftCurve {
   sizes = Counts { before: before.values.size, after: after.values.size }
@@ -45,6 +55,7 @@ pub fn ShiftCurve.at(self, percentile: F64) -> Shift fails Problem {
 // Returns the shifts at percentiles 1 to 99, in order. As far as the smaller sample reaches, it
 // goes on to 99.5, 99.8, 99.9, 99.95 and so on, and does the same toward 0.
 pub fn ShiftCurve.points(self) -> List<Shift> {
+  claim every point in result { point.is_between(@before.values, @after.values) }
   claim if @holds_zero {
     every point in result { point.movement == :unclear }
   }
@@ -74,16 +85,19 @@ pub fn ShiftCurve.moved(self) -> List<Shift> {
   }
 
   claim result.size == @points().count(point => point.low > 0.0 or point.high < 0.0)
+  claim identical(result, @points().filter(point => point.movement != :unclear))
   claim if @holds_zero { result.is_empty() }
 
   @points().filter(point => point.movement != :unclear)
 }
 
 fn ShiftCurve.shift_at(self, percentile: F64) -> Shift {
+  claim identical(result.percentile, percentile)
+  claim result.is_between(@before.values, @after.values)
   claim if @holds_zero { result.movement == :unclear }
 
-  before = @before.values[rank_of(percentile, @before.values.size) - 1]
-  after = @after.values[rank_of(percentile, @after.values.size) - 1]
+  before = value_at(@before, percentile)
+  after = value_at(@after, percentile)
   shift = after - before
 
   var band = Band { low: shift, high: shift }
@@ -148,9 +162,20 @@ fn plausible_counts(percentile: F64, size: Size, allowance: F64) -> (Int, Int) {
   (first, end)
 }
 
+fn value_at(sample: Sample, percentile: F64) -> F64 {
+  claim result.is_finite() and is_percentile(result, sample.values, percentile)
+
+  rank = rank_of(percentile, sample.values.size)
+  proof the_first_rank_to_reach_is_the_percentile(sample, rank, percentile)
+  sample.values[rank - 1]
+}
+
 // The least rank, from 1, that has this percentage of the values at or below it. Multiplying the
 // percentile by the size instead could round to just past a whole number, and pick the next rank.
 fn rank_of(percentile: F64, size: Size) -> Int {
+  claim if size > 0 { 1 <= result <= size and reaches(result, size, percentile) }
+  claim if result > 1 { not reaches(result - 1, size, percentile) }
+
   first_where(1, size, rank => 100.0 * F64(rank) / F64(size) >= percentile)
 }
 
