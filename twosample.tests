@@ -35,6 +35,26 @@ test "when only the slowest responses get worse, only the highest percentiles mo
   expect found.shift_curve.moved().all(point => point.percentile >= 98.0)
 }
 
+fn bands_at(curve: ShiftCurve, percentiles: [F64]) -> List<(F64, F64)> {
+  percentiles.map(percentile => curve.at(percentile)).map(point => (point.low, point.high))
+}
+
+// The bands in these two tests come from a separate program, which counted deals in whole numbers.
+test "the README's example gives what it shows" {
+  before = ramp(1000, 1.0)
+  found = compare(before, before.map(ms => if ms > 950.0 { 2.0 * ms } else { ms }), 0.05)
+  expect found.verdict == :different and "{found.kolmogorov_smirnov.gap}" == "1/20"
+  expect found.shift_curve.moved().map(point => (point.percentile, point.shift))
+    == [(98.0, 980.0), (99.0, 990.0)]
+  expect bands_at(found.shift_curve, [1.0, 50.0, 97.0, 98.0, 99.0])
+    == [(-17.0, 22.0), (-83.0, 83.0), (-34.0, 1014.0), (922.0, 1015.0), (944.0, 1015.0)]
+}
+
+test "the band alone has known ends, when the spread has grown" {
+  curve = shift_curve(ramp(60), ramp(90).map(value => value * value), 0.05)
+  expect bands_at(curve, [25.0, 50.0, 75.0]) == [(22.0, 1835.0), (455.0, 4327.0), (1892.0, 6845.0)]
+}
+
 test "input with no answer is refused" {
   expect compare([], [1.0], 0.05) fails :empty(:before)
   expect compare([1.0], [2.0, F64.nan()], 0.05) fails :not_finite(:after, 1)

@@ -61,6 +61,71 @@ test "the band is where the deals that aren't significant put each value" {
   }
 }
 
+// The log likelihood of a count, if each value has this chance of being counted.
+fn log_likelihood(count: Int, size: Int, chance: F64) -> F64 {
+  counted = if count == 0 { 0.0 } else { F64(count) * chance.ln() }
+  if count == size { counted } else { counted + F64(size - count) * (1.0 - chance).ln() }
+}
+
+// How much better i of m and j of n fit their own heights than this one.
+fn plain_misfit(i: Int, m: Int, j: Int, n: Int, height: F64) -> F64 {
+  best = log_likelihood(i, m, F64(i) / F64(m)) + log_likelihood(j, n, F64(j) / F64(n))
+  best - log_likelihood(i, m, height) - log_likelihood(j, n, height)
+}
+
+// The ends of the band, from trying every pair of counts.
+fn plain_band(before: [F64], after: [F64], percentile: Int, critical: F64) -> (F64, F64) {
+  (m, n) = (before.size, after.size)
+  xs = [-F64.infinity()] + before.sorted() + [F64.infinity()]
+  ys = [-F64.infinity()] + after.sorted() + [F64.infinity()]
+  rank = max((percentile * m).ceil_div(100), 1)
+  shift = ys[max((percentile * n).ceil_div(100), 1)] - xs[rank]
+  var low = shift, high = shift
+
+  // The sample's own percentile, with j of `after` below it, opens no gap just above or just below.
+  for j in 0..=n {
+    if plain_misfit(rank, m, j, n, F64(rank + j) / F64(m + n)) < critical {
+      low = min(low, ys[j] - xs[rank])
+    }
+
+    if plain_misfit(rank - 1, m, j, n, F64(rank - 1 + j) / F64(m + n)) < critical {
+      high = max(high, ys[j + 1] - xs[rank])
+    }
+  }
+
+  // The true percentiles, with i and j values below them.
+  for i in 0..=m {
+    for j in 0..=n {
+      if plain_misfit(i, m, j, n, F64(percentile) / 100.0) < critical {
+        low = min(low, ys[j] - xs[i + 1])
+        high = max(high, ys[j + 1] - xs[i])
+      }
+    }
+  }
+
+  (low, high)
+}
+
+type ModestSize = Int where 1 <= it <= 60
+
+test "both ends of the band match a plain search" (seed: Int, size: ModestSize, other: ModestSize) {
+  var rng = random.new(seed)
+
+  // The wider sample decides the ends, so each gets a turn. The narrowest spread makes ties.
+  spreads = [3.0, 1e3, 1e5]
+  (spread, other_spread) = (spreads[rng.below(3)], spreads[rng.below(3)])
+  before = List.filled_by(size, _ => (spread * rng.normal()).round())
+  after = List.filled_by(other, _ => (other_spread * rng.normal()).round())
+  significance = [0.001, 0.05, 0.5, 0.99][rng.below(4)]
+
+  curve = curve_of(before, after, significance)
+  critical = critical_value(Counts { before: size, after: other }, significance)
+  for percentile in [0, 10, 50, 75, 100, rng.below(101)] {
+    point = curve.at(F64(percentile))
+    expect plain_band(before, after, percentile, critical) == (point.low, point.high)
+  }
+}
+
 test "ten values say nothing about the 99th percentile, however far they moved" {
   curve = curve_of(ramp(10), ramp(10, 1000.0))
   expect curve.at(60.0).movement == :up and curve.at(99.0).movement == :unclear
