@@ -43,6 +43,10 @@ pub data Comparison {
 // accept, for the verdict and all the percentiles together.
 pub fn compare(before: [F64], after: [F64], significance: F64) -> Comparison fails Problem {
   claim succeeds == (is_usable(before) and is_usable(after) and 0.0 < significance < 1.0)
+  claim if fails problem {
+    problem.is_in_samples(before, after) or problem.is_in_significance(significance)
+  }
+
   claim if succeeds { result.shift_curve.is_between(before, after) }
   claim if succeeds {
     (result.verdict == :different) == (result.probability <= significance)
@@ -82,6 +86,7 @@ pub fn compare(before: [F64], after: [F64], significance: F64) -> Comparison fai
 // Runs the two-sided Kolmogorov-Smirnov test alone.
 pub fn kolmogorov_smirnov(before: [F64], after: [F64]) -> KolmogorovSmirnov fails Problem {
   claim succeeds == (is_usable(before) and is_usable(after))
+  claim if fails problem { problem.is_in_samples(before, after) }
 
   ks.run(Curves(Sample(before, :before), Sample(after, :after)))
 }
@@ -89,6 +94,7 @@ pub fn kolmogorov_smirnov(before: [F64], after: [F64]) -> KolmogorovSmirnov fail
 // Runs the Anderson-Darling test alone.
 pub fn anderson_darling(before: [F64], after: [F64]) -> AndersonDarling fails Problem {
   claim succeeds == (is_usable(before) and is_usable(after))
+  claim if fails problem { problem.is_in_samples(before, after) }
 
   ad.run(Curves(Sample(before, :before), Sample(after, :after)))
 }
@@ -96,6 +102,10 @@ pub fn anderson_darling(before: [F64], after: [F64]) -> AndersonDarling fails Pr
 // Works out the shift curve alone, whose band then has the whole significance level to itself.
 pub fn shift_curve(before: [F64], after: [F64], significance: F64) -> ShiftCurve fails Problem {
   claim succeeds == (is_usable(before) and is_usable(after) and 0.0 < significance < 1.0)
+  claim if fails problem {
+    problem.is_in_samples(before, after) or problem.is_in_significance(significance)
+  }
+
   claim if succeeds { result.is_between(before, after) }
 
   check_significance(significance)

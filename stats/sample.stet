@@ -16,11 +16,30 @@ pub Problem is Shown {
   }
 }
 
+// The problem names this sample, and what it says of it is true.
+pub spec fn Problem.is_in_sample(self, values: [F64], side: Side) -> Bool {
+  match self {
+    :empty(named) => named == side and values.size == 0
+    :not_finite(named, index) =>
+      named == side and 0 <= index < values.size and not values[index].is_finite()
+    :bad_significance(_) | :bad_percentile(_) => false
+  }
+}
+
+pub spec fn Problem.is_in_samples(self, before: [F64], after: [F64]) -> Bool {
+  @is_in_sample(before, :before) or @is_in_sample(after, :after)
+}
+
+pub spec fn Problem.is_in_significance(self, significance: F64) -> Bool {
+  self is :bad_significance(level) and identical(level, significance) and not (0.0 < level < 1.0)
+}
+
 pub type Sample { pub readonly values: List<F64> }
   claim is_usable(@values) and is_ascending(@values)
 
 pub fn Sample.new(values: [F64], side: Side) -> Sample fails Problem {
   claim succeeds == is_usable(values)
+  claim if fails problem { problem.is_in_sample(values, side) }
   claim if succeeds { result.values.size == values.size }
   claim if succeeds {
     every x: F64 { count_up_to(result.values, x) == count_up_to(values, x) }

@@ -47,6 +47,9 @@ pub fn hold_zero(edit curve: ShiftCurve) { curve.holds_zero = true }
 // Returns the shift at any percentile from 0 to 100.
 pub fn ShiftCurve.at(self, percentile: F64) -> Shift fails Problem {
   claim succeeds == (0.0 <= percentile <= 100.0)
+  claim if fails problem {
+    problem is :bad_percentile(named) and identical(named, percentile)
+  }
 
   if not (0.0 <= percentile <= 100.0) { fail :bad_percentile(percentile) }
   @shift_at(percentile)
