@@ -61,3 +61,14 @@ test "only large samples are approximated" {
   found = run(curves_of(ramp(10_000), ramp(size, 199.5))).probability
   expect found.method == method and found.value.is_near(0.036, 0.001)
 }
+
+test "a sample of 100 is counted exactly, however large the other is" {
+  large = List.filled(500_000, 0.0) + List.filled(500_001, 1.0)
+  small = List.filled(62, 0.0) + List.filled(38, 1.0)
+  found = run(if each(true, false) { curves_of(small, large) } else { curves_of(large, small) })
+
+  // This sum of hypergeometric terms was worked out in whole numbers.
+  expect found.probability.value.is_near(0.020972361734919127, 1e-11)
+  expect found.probability.method == :exact
+  expect run(curves_of(small + [1.0], large)).probability.method == :approximate
+}

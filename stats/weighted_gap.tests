@@ -49,3 +49,12 @@ test "only large samples are approximated" {
   (size, method) = each((10_000, Method.exact), (10_001, Method.approximate))
   expect run(curves_of(ramp(size), ramp(size))).probability == Probability { value: 1.0, method }
 }
+
+expect run(curves_of([0.0], ramp(19_999))).probability.method == :exact
+expect run(curves_of([0.0], ramp(20_000))).probability.method == :approximate
+
+test "hundreds of tied values match a count that was made in whole numbers" {
+  found =
+    run(curves_of(List.filled_by(300, i => F64(i / 4)), List.filled_by(500, i => F64(2 + i / 7))))
+  expect (found.probability.value / 0.0024580898906929353).is_near(1.0, 1e-12)
+}
