@@ -92,3 +92,11 @@ pub proof fn shifts_are_between_the_callers_percentiles(
     every point in points { point.is_between(before, after) }
   }
 }
+
+pub proof fn a_difference_takes_a_significant_test(before: [F64], after: [F64], significance: F64) {
+  claim if compare(before, after, significance) returns found and found.verdict == :different {
+    found.kolmogorov_smirnov.probability.value <= significance
+      or found.anderson_darling.probability.value <= significance
+      or found.weighted_gap.probability.value <= significance
+  }
+}

@@ -18,6 +18,12 @@ pub fn combined_probability(
   summed: Probability,
   weighted: Probability,
 ) -> F64 {
+  claim every level: F64 {
+    if 0.0 < level < 1.0 and result <= level {
+      largest.value <= level or summed.value <= level or weighted.value <= level
+    }
+  }
+
   trusted = match summed.method {
     :exact => summed.value
     :approximate => max(summed.value, ad.least_trusted(interleavings))
@@ -25,6 +31,7 @@ pub fn combined_probability(
 
   least = min(min(largest.value, trusted), weighted.value)
   bound = min(3.0 * least, 1.0)
+  prove if bound < 1.0 { least <= bound or least <= 0.0 }
   if [largest, summed, weighted].any(each => each.method == :approximate) { return bound }
 
   counted = joint.share_significant(interleavings, least) else return bound
