@@ -144,3 +144,22 @@ test "a trusted approximation is over a third of the truth, even with a tie just
     expect probability_on_a_grid(interleavings, statistic) <= 3.0 * trusted
   }
 }
+
+// Of all the ways to deal 2 and 98, these have the closest statistics, going by exact fractions.
+test "statistics that are nearly equal aren't taken to be equal" {
+  (first, second, as_extreme) = each((46.0, 64.0, 3604.0), (30.0, 51.0, 3602.0))
+  rest = ramp(100).filter(value => value != first and value != second)
+  expect run(curves_of([first, second], rest)).probability.value == as_extreme / 4950.0
+}
+
+test "more interleavings than a float can hold are still counted" {
+  sizes = Counts { before: 1200, after: 1200 }
+  interleavings = Interleavings { sizes, stops: [600, 1200, 1800, 2400] }
+  exact = exact_probability(interleavings, 2.0) else panic("there are only four values")
+  expect (exact.value / approximate_probability(interleavings, 2.0).value).is_near(1.0, 0.01)
+}
+
+test "merging the squares leaves none out" {
+  untied = Interleavings.untied(Counts { before: 5000, after: each(5000, 5007) })
+  expect bridge.moments(squares_of(untied)).mean.is_near(1.0, 1e-12)
+}

@@ -40,3 +40,15 @@ test "any 14 values can be listed, however they tie" (is_stop: [Bool; 13]) {
 
 expect share_significant(Interleavings.untied(Counts { before: 7, after: 7 }), 1.0) == 1.0
 expect share_significant(Interleavings.untied(Counts { before: 7, after: 8 }), 1.0) is none
+
+test "with two values and equal sizes the tests are one test, however many interleavings there are" {
+  zeros = each(4010, 4035, 4036, 4070, 4200)
+  both = curves_of(
+    List.filled(zeros, 0.0) + List.filled(8000 - zeros, 1.0),
+    List.filled(8000 - zeros, 0.0) + List.filled(zeros, 1.0),
+  )
+
+  level = ks.run(both).probability.value
+  share = share_significant(Interleavings(both), level)
+  expect share is some(found) and (found / level).is_near(1.0, 1e-9)
+}

@@ -22,6 +22,7 @@ test "a percentile outside 0 to 100 is refused" {
 
 test "the points reach as far into the tails as the smaller sample does" {
   expect curve_of(ramp(199), ramp(1000)).points().map(point => point.percentile) == ramp(99, 1.0)
+  expect curve_of(ramp(1000), ramp(199)).points().map(point => point.percentile) == ramp(99, 1.0)
   expect curve_of(ramp(2000), ramp(20_000)).points().map(point => point.percentile)
     == [0.05, 0.1, 0.2, 0.5] + ramp(99, 1.0) + [99.5, 99.8, 99.9, 99.95]
 }

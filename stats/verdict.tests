@@ -49,3 +49,11 @@ test "an approximate Anderson-Darling has no say at levels below the largest tie
   expect combined_probability(tied, rough, rough, exact(1.0)) == 3.0 * 1e-9
   expect combined_probability(tied, exact(1.0), rough, rough) == 3.0 * 1e-9
 }
+
+test "the deals aren't counted for a probability that didn't come from counting them" {
+  few = Interleavings.untied(Counts { before: 4, after: 4 })
+  apart = exact(2.0 / 70.0)
+  expect combined_probability(few, apart, apart, apart) == apart.value
+  expect combined_probability(few, apart, apart, Probability { ..apart, method: :approximate })
+    == 3.0 * apart.value
+}

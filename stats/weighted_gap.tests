@@ -58,3 +58,18 @@ test "hundreds of tied values match a count that was made in whole numbers" {
     run(curves_of(List.filled_by(300, i => F64(i / 4)), List.filled_by(500, i => F64(2 + i / 7))))
   expect (found.probability.value / 0.0024580898906929353).is_near(1.0, 1e-12)
 }
+
+test "statistics that are nearly equal aren't taken to be equal" {
+  // On average `before` gets 4,851 of the pool's 9,800 zeros. These are 70 to either side.
+  found = [4781, 4921].map(
+    zeros => run(
+      curves_of(
+        List.filled(zeros, 0.0) + List.filled(9900 - zeros, 1.0),
+        List.filled(9800 - zeros, 0.0) + List.filled(300 + zeros, 1.0),
+      )
+    )
+  )
+
+  expect 0.0 < found[0].statistic - found[1].statistic < 2e-5
+  expect found[0].probability.value < 0.99 * found[1].probability.value
+}
