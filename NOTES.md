@@ -2,7 +2,7 @@
 
 ## Open questions
 - **Which test gives the verdict?** The spec names two tests and a band, and asks for one verdict. Here the least of the three probabilities decides, after allowing for there being three. The band votes because it sees a change in the slowest 1% or 2% that both tests miss. The price is that one probability just under the level usually isn't enough: beyond the smallest samples, it has to reach a third of the level. Simes' rule asks less, but breaks rule 5.
-- **How far should an approximate Anderson-Darling be trusted?** With ties it can be small enough to break rule 5, so the verdict ignores it at levels below the largest tie's share of the values. That limit was measured, not derived, and costs some sensitivity on coarsely rounded data. The test's own probability is still reported as it comes out.
+- **How far should an approximate Anderson-Darling be trusted?** If a large tie has few values beyond it, it can be small enough to break rule 5, so the verdict ignores it at levels below that tie's share of the values. That limit was measured, not derived, and costs some sensitivity on coarsely rounded data. The test's own probability is still reported as it comes out, so `anderson_darling` alone has no such protection.
 - **Which band?** The spec doesn't say. The usual one, from the Kolmogorov-Smirnov gap, is blind in the tails, which are what the spec cares about. So this one weighs each gap by its likelihood ratio.
 - **Which Anderson-Darling statistic, when values tie?** The one that steps over ties together, as the spec asks of the largest gap, and not the one that uses midranks.
 

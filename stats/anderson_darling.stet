@@ -74,15 +74,24 @@ fn approximate_probability(interleavings: Interleavings, statistic: F64) -> Prob
 }
 
 // Below this, the approximation is too rough to base a verdict on. A tie multiplies its term by its
-// size, which gives the statistic rare jumps that a Brownian bridge doesn't have. The third was
-// chosen against the true false alarm rates of tied pools, where an eighth was too little.
+// size. If that term turns on only a few values, the statistic has rare jumps that a Brownian
+// bridge doesn't. The numbers here were chosen against the true false alarm rates of tied pools.
 pub fn least_trusted(interleavings: Interleavings) -> F64 {
-  var tied = 1
-  for index in 0..interleavings.stops.size {
-    tied = max(tied, run_from_front(interleavings, index).tied)
+  sizes = interleavings.sizes
+  last_stop = run_from_front(interleavings, interleavings.stops.size - 1).dealt
+  var roughest = 0.0
+  for index, stop in interleavings.stops {
+    tied = run_from_front(interleavings, index).tied
+    if tied == 1 { continue }
+
+    // A tie at the top has no term, but leaves the statistic to the values below it.
+    below = min(stop, last_stop)
+    deciding = F64(sizes.before * min(below, sizes.total() - below)) / F64(sizes.total())
+    share = min(F64(tied) / F64(last_stop), 1.0)
+    roughest = max(roughest, share * min(3.0 / deciding, 1.0).powi(2))
   }
 
-  if tied == 1 { 0.0 } else { F64(tied) / F64(interleavings.sizes.total()) / 3.0 }
+  roughest / 3.0
 }
 
 // The statistic's true variance, from the fourth moments of sampling without replacement.

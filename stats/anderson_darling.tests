@@ -129,11 +129,11 @@ test "the grid agrees with the exact count" {
   expect (probability_on_a_grid(interleavings, 3.0) / exact.value).is_near(1.0, 0.02)
 }
 
-test "a trusted approximation is over a third of the truth, even with a tie just under the top" {
+test "a trusted approximation is over a third of the truth, even with a tie near the top" {
   set_time_limit(120s)
   (before, total) = each((3, 1000), (6, 1000), (10, 300), (40, 150))
-  end = total - each(1, 2)
-  tied = each(4, 20, 100)
+  end = total - each(1, 2, 20, 50)
+  tied = each(4, 20, 100, end)
   interleavings = Interleavings {
     sizes: Counts { before, after: total - before },
     stops: List.filled_by(total, i => i + 1).filter(stop => stop <= end - tied or stop >= end),

@@ -33,18 +33,33 @@ test "one test at the deciding level settles the verdict, whichever way a third 
   }
 }
 
-test "an approximate Anderson-Darling has no say at levels below the largest tie's share" {
-  rough = Probability { value: 1e-9, method: :approximate }
-  expect uncounted(exact(1.0), rough, exact(1.0)) == 3.0 * 1e-9
-
-  // A quarter of the values tie, at the bottom, in the middle or at the top.
-  start = each(0, 30, 75)
-  tied = Interleavings {
-    sizes: Counts { before: 50, after: 50 },
-    stops: List.filled_by(100, i => i + 1).filter(stop => stop <= start or stop >= start + 25),
+// Equal samples, whose pool has one tie, of the values from `start` up to `end`.
+fn with_a_tie(size: Size, start: Int, end: Int) -> Interleavings {
+  Interleavings {
+    sizes: Counts { before: size, after: size },
+    stops: List.filled_by(2 * size, i => i + 1).filter(stop => stop <= start or stop >= end),
   }
+}
 
-  expect combined_probability(tied, exact(1.0), rough, exact(1.0)) == 0.25
+const rough = Probability { value: 1e-9, method: :approximate }
+
+test "an approximate Anderson-Darling keeps its say with no ties, or many values beyond them" {
+  expect uncounted(exact(1.0), rough, exact(1.0)) == 3.0 * 1e-9
+  (start, end, limit) =
+    each((0, 1000, 1.8e-5), (0, 1500, 1.08e-4), (500, 1000, 9e-6), (500, 1500, 7.2e-5))
+
+  tied = with_a_tie(1000, start, end)
+  expect (combined_probability(tied, exact(1.0), rough, exact(1.0)) / limit).is_near(1.0, 0.001)
+}
+
+test "an approximate Anderson-Darling has no say if nearly all the values tie" {
+  (start, end, limit) = each((0, 96, 96.0 / 99.0), (4, 100, 1.0))
+  expect combined_probability(with_a_tie(50, start, end), exact(1.0), rough, exact(1.0)) == limit
+}
+
+test "a tie just under the top limits an approximate Anderson-Darling, and no other test" {
+  tied = with_a_tie(50, 65, 98)
+  expect combined_probability(tied, exact(1.0), rough, exact(1.0)) == 33.0 / 99.0
   expect combined_probability(tied, exact(1.0), exact(1e-9), exact(1.0)) == 3.0 * 1e-9
   expect combined_probability(tied, rough, rough, exact(1.0)) == 3.0 * 1e-9
   expect combined_probability(tied, exact(1.0), rough, rough) == 3.0 * 1e-9
