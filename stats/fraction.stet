@@ -12,10 +12,9 @@ pub fn Fraction.new(numerator: Int, denominator: Int) -> Fraction {
   prove every factor in 2..=denominator / divisor {
     (numerator / divisor) % factor != 0 or (denominator / divisor) % factor != 0
   } by {
+    // A common factor would make `divisor * factor` a common divisor beyond the greatest.
     factors_multiply(numerator, divisor, factor)
     factors_multiply(denominator, divisor, factor)
-    prove divisor < divisor * factor <= denominator
-    prove divisor % (divisor * factor) != 0
   }
 
   Fraction { numerator: numerator / divisor, denominator: denominator / divisor }

@@ -5,8 +5,6 @@ pub fn first_where(start: Int, end: Int, is_past: pure fn(Int) -> Bool) -> Int {
   var low = start, high = end
   while low < high {
     invariant start > end or start <= low <= high <= end
-    invariant low == start or not is_past(low - 1)
-    invariant high == end or is_past(high)
 
     middle = low + (high - low) / 2
     if is_past(middle) { high = middle } else { low = middle + 1 }

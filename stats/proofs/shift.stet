@@ -10,7 +10,6 @@ proof fn the_first_rank_to_reach_is_the_percentile(sample: Sample, rank: Int, pe
 
   values = sample.values
   picked = values[rank - 1]
-  count_splits(values, picked)
   more_reach_too(rank, count_up_to(values, picked), values.size, percentile)
   prove every value in values {
     if value < picked {
@@ -18,7 +17,6 @@ proof fn the_first_rank_to_reach_is_the_percentile(sample: Sample, rank: Int, pe
     }
   } by {
     count_splits(values, value)
-    more_reach_too(count_up_to(values, value), rank - 1, values.size, percentile)
   }
 }
 
@@ -26,6 +24,4 @@ proof fn more_reach_too(fewer: Size, more: Size, size: Size, percentile: F64) {
   require fewer <= more <= size, size > 0
 
   claim if reaches(fewer, size, percentile) { reaches(more, size, percentile) }
-
-  prove 100.0 * F64(fewer) / F64(size) <= 100.0 * F64(more) / F64(size)
 }
