@@ -17,6 +17,7 @@
 
 ## Other rules
 - 0.0 and -0.0 are tied.
+- Statistics that differ only by rounding count as equally extreme: by 1e-12 of Anderson-Darling's, or by 1e-9 for the weighted gap.
 - A probability equal to the significance level counts as significant.
 - A percentile is the least of the sample's own values that has that percentage at or below it. Nothing is interpolated.
 - The band is for the shift between the sources' true percentiles. So it's endless at 0 and 100, and at any percentile that the samples are too small to locate, however far apart they are.
