@@ -192,3 +192,22 @@ test "false alarms stay within a strict level, when most values are zero" {
 
   expect 1e-8 <= rate <= 1e-6
 }
+
+test "a few dips in a steady reading are found, even if it also has one spike" {
+  before = List.filled(29_999, 100.0) + [200.0]
+  after = ramp(50) + List.filled(29_950, 100.0)
+
+  // Fewer than one deal in 10^14 gives all 50 dips to one sample.
+  found = compare(before, after, 0.05)
+  expect found.verdict == :different and found.probability < 1e-12
+  expect found.anderson_darling.probability.value < 1e-6
+  expect found.shift_curve.at(0.1).movement == :down
+}
+
+test "three values are as unusual among a million as they are among ten thousand" {
+  chances = [10_000, 1_000_400].map(size => {
+    anderson_darling([0.01, 0.1, 0.4], ramp(size, 0.0, 1.0 / F64(size))).probability.value
+  })
+
+  expect (chances[1] / chances[0]).is_near(1.0, 0.05)
+}
