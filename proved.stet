@@ -100,3 +100,14 @@ pub proof fn a_difference_takes_a_significant_test(before: [F64], after: [F64], 
       or found.weighted_gap.probability.value <= significance
   }
 }
+
+// Whatever the other two tests say, they can't hide what one has found.
+pub proof fn one_clear_test_settles_the_verdict(before: [F64], after: [F64], significance: F64) {
+  claim if compare(before, after, significance) returns found
+      and found.verdict == :no_difference_found {
+    3.0 * found.kolmogorov_smirnov.probability.value > significance
+      and 3.0 * found.weighted_gap.probability.value > significance
+      and (found.anderson_darling.probability.method == :approximate
+        or 3.0 * found.anderson_darling.probability.value > significance)
+  }
+}

@@ -17,6 +17,7 @@ import ./stats/verdict { combined_probability, decide, deciding_level }
 import ./stats/weighted_gap
 
 pub type AndersonDarling = ad.AndersonDarling
+pub type Chance = probabilities.Chance
 pub type Fraction = fraction.Fraction
 pub type KolmogorovSmirnov = ks.KolmogorovSmirnov
 pub type Method = probabilities.Method
@@ -32,7 +33,7 @@ pub type WeightedGap = weighted_gap.WeightedGap
 pub data Comparison {
   verdict: Verdict,
   // The three tests' probabilities, combined so as to allow for there being three.
-  probability: F64,
+  probability: Chance,
   kolmogorov_smirnov: KolmogorovSmirnov,
   anderson_darling: AndersonDarling,
   weighted_gap: WeightedGap,

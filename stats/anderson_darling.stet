@@ -8,7 +8,7 @@ import ./bridge { Moments, Square }
 import ./curves { Counts, Curves, lead }
 import ./halves
 import ./interleavings { Interleavings, a_swap_keeps_the_interleavings }
-import ./probability { Probability }
+import ./probability { Chance, Probability }
 import ./runs { run_from_front }
 
 // The approximation merges neighboring values into about this many squares, so that its time
@@ -76,7 +76,7 @@ fn approximate_probability(interleavings: Interleavings, statistic: F64) -> Prob
 // Below this, the approximation is too rough to base a verdict on. A tie multiplies its term by its
 // size. If that term turns on only a few values, the statistic has rare jumps that a Brownian
 // bridge doesn't. The numbers here were chosen against the true false alarm rates of tied pools.
-pub fn least_trusted(interleavings: Interleavings) -> F64 {
+pub fn least_trusted(interleavings: Interleavings) -> Chance {
   sizes = interleavings.sizes
   last_stop = run_from_front(interleavings, interleavings.stops.size - 1).dealt
   var roughest = 0.0

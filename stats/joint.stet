@@ -5,6 +5,7 @@ import math
 import ./anderson_darling as ad
 import ./curves { Counts, lead }
 import ./interleavings { Interleavings }
+import ./probability { Chance }
 import ./runs { Run }
 import ./weighted_gap
 
@@ -26,7 +27,7 @@ data Partial {
 }
 
 // Returns none if there would be too many partial deals to list.
-pub fn share_significant(interleavings: Interleavings, level: F64) -> F64? {
+pub fn share_significant(interleavings: Interleavings, level: F64) -> Chance? {
   if not can_list(interleavings) { return none }
 
   var deals: List<Partial> = [Partial {}]
@@ -47,7 +48,8 @@ pub fn share_significant(interleavings: Interleavings, level: F64) -> F64? {
     }
   }
 
-  interleavings.exact(significant).value
+  // Rounding can take the sum of all the shares just past 1.
+  interleavings.exact(min(significant, 1.0)).value
 }
 
 fn can_list(interleavings: Interleavings) -> Bool {

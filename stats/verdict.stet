@@ -4,7 +4,7 @@
 import ./anderson_darling as ad
 import ./interleavings { Interleavings }
 import ./joint
-import ./probability { Probability }
+import ./probability { Chance, Probability }
 
 // `no_difference_found` isn't evidence that there's none, since the samples may just be too small.
 pub type Verdict = different | no_difference_found
@@ -17,7 +17,9 @@ pub fn combined_probability(
   largest: Probability,
   summed: Probability,
   weighted: Probability,
-) -> F64 {
+) -> Chance {
+  claim result <= 3.0 * largest.value and result <= 3.0 * weighted.value
+  claim if summed.method == :exact { result <= 3.0 * summed.value }
   claim every level: F64 {
     if 0.0 < level < 1.0 and result <= level {
       largest.value <= level or summed.value <= level or weighted.value <= level
@@ -31,6 +33,12 @@ pub fn combined_probability(
 
   least = min(min(largest.value, trusted), weighted.value)
   bound = min(3.0 * least, 1.0)
+  proof {
+    tripling_keeps_order(least, largest.value)
+    tripling_keeps_order(least, summed.value)
+    tripling_keeps_order(least, weighted.value)
+  }
+
   prove if bound < 1.0 { least <= bound or least <= 0.0 }
   if [largest, summed, weighted].any(each => each.method == :approximate) { return bound }
 
@@ -38,6 +46,10 @@ pub fn combined_probability(
 
   // Only rounding could take it outside these.
   min(max(counted, least), bound)
+}
+
+proof fn tripling_keeps_order(a: Chance, b: Chance) {
+  claim if a <= b { 3.0 * a <= 3.0 * b }
 }
 
 pub fn decide(probability: F64, significance: F64) -> Verdict {
