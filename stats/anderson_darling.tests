@@ -1,4 +1,5 @@
 import math
+import random
 import ./helpers { SmallSample, all_deals, curves_of, floats, height, plain_probability, ramp }
 import ./search { turning_point }
 
@@ -162,4 +163,46 @@ test "more interleavings than a float can hold are still counted" {
 test "merging the squares leaves none out" {
   untied = Interleavings.untied(Counts { before: 5000, after: each(5000, 5007) })
   expect bridge.moments(squares_of(untied)).mean.is_near(1.0, 1e-12)
+}
+
+// The pools from here on are large enough for their squares to be merged.
+test "once a sample dwarfs the other, more of it hardly changes the probability" (seed: Int) {
+  set_time_limit(120s)
+  var rng = random.new(seed)
+  before = rng.between(1, 12)
+  statistic = 1.9 + 2.0 * rng.float()
+  chances = [20_000, rng.between(20_000, 1_100_000)].map(after => {
+    approximate_probability(Interleavings.untied(Counts { before, after }), statistic).value
+  })
+
+  expect (chances[1] / chances[0]).is_near(1.0, 0.03)
+}
+
+// A random deal of a pool that's one tie, but for some distinct values below it and above it.
+fn deal_around_a_tie(edit rng: random.Rng, sizes: Counts, below: Size, above: Size) -> Curves {
+  var steps = List<Counts>(), outside = Counts { before: 0, after: 0 }
+  for _ in 0..below + above {
+    room = sizes.minus(outside)
+    if rng.below(room.total()) < room.before { outside.before += 1 } else { outside.after += 1 }
+    steps.push(outside)
+  }
+
+  tie = sizes.minus(outside)
+  steps.insert(below, steps[below - 1])
+  for edit step in steps[below..] {
+    step = Counts { before: step.before + tie.before, after: step.after + tie.after }
+  }
+
+  Curves { sizes, values: ramp(steps.size), steps }
+}
+
+test "a deal that one in ten outdoes isn't called rare, however large its tie" (seed: Int) {
+  var rng = random.new(seed)
+  before = Int(10.0.pow(3.0 + 5.0 * rng.float()))
+  sizes = Counts { before, after: before + [0, 0, 1, 10, before][rng.below(5)] }
+  (below, above) = (rng.between(45, 200), [0, 1, 1, 2, 5][rng.below(5)])
+
+  deals = List.filled_by(400, _ => deal_around_a_tie(edit rng, sizes, below, above))
+  statistic = deals.map(deal => statistic_of(deal)).sorted()[360]
+  expect approximate_probability(Interleavings(deals[0]), statistic).value >= 0.01
 }
