@@ -201,7 +201,7 @@ test "a few dips in a steady reading are found, even if it also has one spike" {
   found = compare(before, after, 0.05)
   expect found.verdict == :different and found.probability < 1e-12
   expect found.anderson_darling.probability.value < 1e-6
-  expect found.shift_curve.at(0.1).movement == :down
+  expect found.shift_curve.at(0.05).movement == :down
 }
 
 test "three values are as unusual among a million as they are among ten thousand" {

@@ -11,8 +11,8 @@ import ./interleavings { Interleavings, a_swap_keeps_the_interleavings }
 import ./probability { Chance, Probability }
 import ./runs { run_from_front }
 
-// The approximation merges neighboring values into about this many squares, so that its time
-// doesn't grow with the samples.
+// The approximation merges neighboring values into about this many squares, since finding their
+// tail takes dozens of passes over them.
 const max_squares = 1024
 
 // Statistics that differ by less than this share are taken to be equal but for rounding.
@@ -67,7 +67,7 @@ fn approximate_probability(interleavings: Interleavings, statistic: F64) -> Prob
 
   // That gets the statistic's mean right, but not its variance, so the statistic is stretched about
   // its mean. A line can overdo that, and so can a power, so take the one that raises fewer alarms.
-  stretch = (moments.variance / variance_over_deals(interleavings.sizes, moments)).sqrt()
+  stretch = (moments.variance / variance_of(interleavings)).sqrt()
   relative = statistic / moments.mean
   stretched = moments.mean * min(1.0 + (relative - 1.0) * stretch, relative.pow(stretch))
   Probability { value: bridge.upper_tail(squares, stretched), method: :approximate }
@@ -94,6 +94,18 @@ pub fn least_trusted(interleavings: Interleavings) -> Chance {
   roughest / 3.0
 }
 
+// The statistic's variance, erring on the large side. It can't come from the merged squares: all of
+// it may be in a few values beside a large tie, or in the very ends of a lopsided pool.
+fn variance_of(interleavings: Interleavings) -> F64 {
+  total = interleavings.sizes.total()
+  moments = bridge.moments(squares_of(interleavings, most: total))
+
+  // A time near 1 has few digits for what's left of it. If the statistic hardly varies, that error
+  // could take the variance to zero or below.
+  rounding = 2.0 * F64(total) * F64.epsilon() * moments.variance
+  variance_over_deals(interleavings.sizes, moments) + rounding
+}
+
 // The statistic's true variance, from the fourth moments of sampling without replacement.
 // `cumulant` and `pairs` are the polykays k4 and k22 of the samples' labels, over k2 squared.
 fn variance_over_deals(sizes: Counts, moments: Moments) -> F64 {
@@ -109,14 +121,15 @@ fn variance_over_deals(sizes: Counts, moments: Moments) -> F64 {
     + cumulant * moments.own_variance / n
 }
 
-fn squares_of(interleavings: Interleavings) -> List<Square> {
+// One square for each stop but the last, or about `most` if that's fewer.
+fn squares_of(interleavings: Interleavings, most: Int = max_squares) -> List<Square> {
   total = interleavings.sizes.total()
   inner_stops = interleavings.stops[..interleavings.stops.size - 1]
   last_stop = inner_stops.last() else return []
 
   var squares = List<Square>(), covered = 0
   for stop in inner_stops {
-    if (stop - covered) * max_squares < last_stop and stop < last_stop { continue }
+    if (stop - covered) * most < last_stop and stop < last_stop { continue }
     time = F64(stop) / F64(total)
     squares.push(Square {
       time,

@@ -206,3 +206,17 @@ test "a deal that one in ten outdoes isn't called rare, however large its tie" (
   statistic = deals.map(deal => statistic_of(deal)).sorted()[360]
   expect approximate_probability(Interleavings(deals[0]), statistic).value >= 0.01
 }
+
+// One value's term is the same on either side of the pool's middle, so the statistic hardly varies.
+test "a lone value isn't called rare, among two huge ties and the values between them" {
+  (half, between) = (each(100_000, 12_345_678, 500_000_000), each(5000, 9001))
+  interleavings = Interleavings {
+    sizes: Counts { before: 1, after: 2 * half - 1 },
+    stops: List.filled_by(between + 1, i => half - between / 2 + i) + [2 * half],
+  }
+
+  // Half of the deals put it in the lower tie.
+  steps = interleavings.stops.map(stop => Counts { before: 1, after: stop - 1 })
+  statistic = statistic_of(Curves { sizes: interleavings.sizes, values: ramp(steps.size), steps })
+  expect approximate_probability(interleavings, statistic).value >= 0.1
+}
