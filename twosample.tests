@@ -211,3 +211,18 @@ test "three values are as unusual among a million as they are among ten thousand
 
   expect (chances[1] / chances[0]).is_near(1.0, 0.05)
 }
+
+test "a 95% band misses at most 5% of the time, when three equal values follow a thousand" {
+  set_time_limit(120s)
+  percentiles = ramp(161, -8.0, 0.1).map(log_odds => 100.0 / (1.0 + log_odds.exp()))
+  var rng = random.new(1), misses = 0
+  for _ in 0..1000 {
+    curve = shift_curve(List.filled_by(1000, _ => 100.0 * rng.float()), [0.0, 0.0, 0.0], 0.05)
+
+    // Each true percentile of `before` is the percentile itself, and has moved to 0.
+    points = percentiles.map(percentile => curve.at(percentile))
+    if not points.all(point => point.low <= -point.percentile <= point.high) { misses += 1 }
+  }
+
+  expect misses <= 50
+}
