@@ -153,6 +153,44 @@ test "a 90% band holds the true shift at every percentile, in 90% of experiments
   expect misses <= 10
 }
 
+// Uniform values are their own true percentiles. The band comes closest to missing on either side
+// of one, and most often in the tails.
+fn closest_calls(sorted: [F64]) -> List<F64> {
+  var percentiles = List<F64>(), depth = 0
+  while 2 * depth < sorted.size {
+    for value in [sorted[depth], sorted[sorted.size - 1 - depth]] {
+      percentiles.extend([value * (1.0 - 1e-9), min(value * (1.0 + 1e-9), 100.0)])
+    }
+
+    depth += 1 + depth / 4
+  }
+
+  percentiles
+}
+
+// A sample that doesn't vary adds no slack to the band, so this is the hardest case for it.
+test "a 70% band holds the true shifts as often as it should, if one sample doesn't vary" {
+  set_time_limit(120s)
+  (size, other) = each((1000, 1), (1000, 3), (3000, 2), (300, 20), (30, 30), (3, 1000), (20, 300))
+  is_before = each(true, false)
+
+  var rng = random.new(1), misses = 0
+  for _ in 0..300 {
+    varied = List.filled_by(size, _ => 100.0 * rng.float()).sorted()
+    steady = List.filled(other, 0.0)
+    curve = if is_before { curve_of(varied, steady, 0.3) } else { curve_of(steady, varied, 0.3) }
+    is_held = closest_calls(varied).all(percentile => {
+      point = curve.shift_at(percentile)
+      point.low <= (if is_before { -percentile } else { percentile }) <= point.high
+    })
+
+    if not is_held { misses += 1 }
+  }
+
+  // That's the 90 that are allowed, and three standard deviations of chance.
+  expect misses <= 114
+}
+
 // Tries every rank, on the narrower of the two bands that make up the caller's.
 fn leaves_out_zero(curve: ShiftCurve) -> Bool {
   size = curve.before.values.size
