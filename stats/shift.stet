@@ -5,7 +5,7 @@ part proofs/shift
 import ./curves { Counts, lead }
 import ./sample { Problem, Sample, count_splits, count_up_to, is_percentile, reaches }
 import ./search { first_where }
-import ./weighted_gap { critical_value, log_ratio, misfit }
+import ./weighted_gap { critical_misfit, critical_value, log_ratio, misfit }
 
 // `unclear` means that the band touches zero. It doesn't mean that the percentile stayed put.
 pub type Movement = up | down | unclear
@@ -30,7 +30,16 @@ pub spec fn Shift.is_between(self, before: [F64], after: [F64]) -> Bool {
   is_percentile(@before, before, @percentile) and is_percentile(@after, after, @percentile)
 }
 
-pub type ShiftCurve { before: Sample, after: Sample, critical: F64, holds_zero: Bool = false }
+pub type ShiftCurve {
+  before: Sample,
+  after: Sample,
+  // The weighted gap that's significant.
+  critical: F64,
+  // The misfit at which each sample, by itself, rules out a place for its true percentile.
+  before_limit: F64,
+  after_limit: F64,
+  holds_zero: Bool = false,
+}
 
 pub spec fn ShiftCurve.is_between(self, before: [F64], after: [F64]) -> Bool {
   @before.has_percentiles_of(before) and @after.has_percentiles_of(after)
@@ -38,7 +47,18 @@ pub spec fn ShiftCurve.is_between(self, before: [F64], after: [F64]) -> Bool {
 
 pub fn curve_between(take before: Sample, take after: Sample, significance: F64) -> ShiftCurve {
   sizes = Counts { before: before.values.size, after: after.values.size }
-  ShiftCurve { before, after, critical: critical_value(sizes, significance) }
+  critical = critical_value(sizes, significance)
+
+  // The critical gap goes mostly by the smaller sample. The larger has more places in which to
+  // stray from its true curve, which matters if the smaller hardly varies.
+  larger_limit = max(critical, critical_misfit(max(sizes.before, sizes.after), significance))
+  ShiftCurve {
+    before,
+    after,
+    critical,
+    before_limit: if sizes.before > sizes.after { larger_limit } else { critical },
+    after_limit: if sizes.after > sizes.before { larger_limit } else { critical },
+  }
 }
 
 // Stretches the band to zero wherever it falls short, so that no percentile moves.
@@ -141,11 +161,13 @@ fn ShiftCurve.band_at_sample_percentile(self, percentile: F64) -> Band {
 
 // That band is for the shift at the sample's own percentile, which is only near the true one. If
 // the spread has changed, the two shifts can be far apart. So this also covers each pair of places
-// where the true percentiles could be, going by how well the two fit together.
+// where the true percentiles could be, which is where the two misfits, as shares of their limits,
+// add up to less than 1.
 fn ShiftCurve.cover_true_percentile(self, edit band: Band, percentile: F64) {
-  (first, end) = plausible_counts(percentile, @before.values.size, @critical)
+  (first, end) = plausible_counts(percentile, @before.values.size, @before_limit)
   for count in first..end {
-    allowance = @critical - misfit(count, @before.values.size, percentile / 100.0)
+    used = misfit(count, @before.values.size, percentile / 100.0) / @before_limit
+    allowance = (1.0 - used) * @after_limit
     (lowest, highest) = plausible_counts(percentile, @after.values.size, allowance)
     if lowest == highest { continue }
 

@@ -68,15 +68,21 @@ fn log_likelihood(count: Int, size: Int, chance: F64) -> F64 {
   if count == size { counted } else { counted + F64(size - count) * (1.0 - chance).ln() }
 }
 
-// How much better i of m and j of n fit their own heights than this one.
-fn plain_misfit(i: Int, m: Int, j: Int, n: Int, height: F64) -> F64 {
-  best = log_likelihood(i, m, F64(i) / F64(m)) + log_likelihood(j, n, F64(j) / F64(n))
-  best - log_likelihood(i, m, height) - log_likelihood(j, n, height)
+// How much better a count fits its own height than this one.
+fn plain_misfit(count: Int, size: Int, height: F64) -> F64 {
+  log_likelihood(count, size, F64(count) / F64(size)) - log_likelihood(count, size, height)
+}
+
+// How much better i of m and j of n fit two heights than one.
+fn plain_gap(i: Int, m: Int, j: Int, n: Int) -> F64 {
+  height = F64(i + j) / F64(m + n)
+  plain_misfit(i, m, height) + plain_misfit(j, n, height)
 }
 
 // The ends of the band, from trying every pair of counts.
-fn plain_band(before: [F64], after: [F64], percentile: Int, critical: F64) -> (F64, F64) {
+fn plain_band(before: [F64], after: [F64], percentile: Int, significance: F64) -> (F64, F64) {
   (m, n) = (before.size, after.size)
+  critical = critical_value(Counts { before: m, after: n }, significance)
   xs = [-F64.infinity()] + before.sorted() + [F64.infinity()]
   ys = [-F64.infinity()] + after.sorted() + [F64.infinity()]
   rank = max((percentile * m).ceil_div(100), 1)
@@ -85,19 +91,18 @@ fn plain_band(before: [F64], after: [F64], percentile: Int, critical: F64) -> (F
 
   // The sample's own percentile, with j of `after` below it, opens no gap just above or just below.
   for j in 0..=n {
-    if plain_misfit(rank, m, j, n, F64(rank + j) / F64(m + n)) < critical {
-      low = min(low, ys[j] - xs[rank])
-    }
+    if plain_gap(rank, m, j, n) < critical { low = min(low, ys[j] - xs[rank]) }
 
-    if plain_misfit(rank - 1, m, j, n, F64(rank - 1 + j) / F64(m + n)) < critical {
-      high = max(high, ys[j + 1] - xs[rank])
-    }
+    if plain_gap(rank - 1, m, j, n) < critical { high = max(high, ys[j + 1] - xs[rank]) }
   }
 
   // The true percentiles, with i and j values below them.
+  height = F64(percentile) / 100.0
+  x_limit = if m > n { max(critical, critical_misfit(m, significance)) } else { critical }
+  y_limit = if n > m { max(critical, critical_misfit(n, significance)) } else { critical }
   for i in 0..=m {
     for j in 0..=n {
-      if plain_misfit(i, m, j, n, F64(percentile) / 100.0) < critical {
+      if plain_misfit(i, m, height) / x_limit + plain_misfit(j, n, height) / y_limit < 1.0 {
         low = min(low, ys[j] - xs[i + 1])
         high = max(high, ys[j + 1] - xs[i])
       }
@@ -120,10 +125,9 @@ test "both ends of the band match a plain search" (seed: Int, size: ModestSize, 
   significance = [0.001, 0.05, 0.5, 0.99][rng.below(4)]
 
   curve = curve_of(before, after, significance)
-  critical = critical_value(Counts { before: size, after: other }, significance)
   for percentile in [0, 10, 50, 75, 100, rng.below(101)] {
     point = curve.at(F64(percentile))
-    expect plain_band(before, after, percentile, critical) == (point.low, point.high)
+    expect plain_band(before, after, percentile, significance) == (point.low, point.high)
   }
 }
 

@@ -40,6 +40,11 @@ pub fn critical_value(sizes: Counts, significance: F64) -> F64 {
   turning_point(statistic => probability_of(untied, statistic).value <= significance)
 }
 
+// The same for one sample's misfit against its own true curve, erring on the large side.
+pub fn critical_misfit(size: Size, significance: F64) -> F64 {
+  turning_point(statistic => chance_of_excursion(F64(size), statistic) <= significance)
+}
+
 fn ratios_of(curves: Curves) -> List<F64> {
   curves.steps.map(step => log_ratio(curves.sizes, step))
 }
@@ -79,16 +84,20 @@ fn exact_probability(interleavings: Interleavings, statistic: F64) -> Probabilit
   interleavings.share_reaching(seen => log_ratio(interleavings.sizes, seen) >= threshold)
 }
 
+fn approximate_probability(sizes: Counts, statistic: F64) -> Probability {
+  effective_size = F64(sizes.before * sizes.after) / F64(sizes.total())
+  Probability { value: chance_of_excursion(effective_size, statistic), method: :approximate }
+}
+
 // Treats the gap's excursions past the statistic as rare and independent, at the rate that Miller
 // and Siegmund (1982) give. The span of log odds that they have to happen in, and the two added for
 // its ends, were chosen against exact counts, so as to err on the large side. Ties only add to
 // that.
-fn approximate_probability(sizes: Counts, statistic: F64) -> Probability {
+fn chance_of_excursion(effective_size: F64, statistic: F64) -> F64 {
   // Below this, excursions aren't rare, and the formula stops growing as the statistic falls.
-  if statistic <= 0.5 { return Probability { value: 1.0, method: :approximate } }
+  if statistic <= 0.5 { return 1.0 }
 
-  effective_size = 4.0 * F64(sizes.before * sizes.after) / F64(sizes.total())
-  span = 2.0 * (effective_size / statistic).log1p()
+  span = 2.0 * (4.0 * effective_size / statistic).log1p()
   excursions = (-statistic).exp() * (2.0 + (statistic / pi).sqrt() * span)
-  Probability { value: -(-excursions).expm1(), method: :approximate }
+  -(-excursions).expm1()
 }

@@ -45,6 +45,12 @@ test "the approximation errs on the large side, by less than a factor of 2" {
   }
 }
 
+test "a sample's critical misfit is a little over the critical gap against a far larger one" {
+  (size, significance) = (each(20, 100), each(0.01, 0.05, 0.3))
+  exact = critical_value(Counts { before: size, after: 20_000 - size }, significance)
+  expect exact <= critical_misfit(size, significance) <= exact + 0.5
+}
+
 test "only large samples are approximated" {
   (size, method) = each((10_000, Method.exact), (10_001, Method.approximate))
   expect run(curves_of(ramp(size), ramp(size))).probability == Probability { value: 1.0, method }
