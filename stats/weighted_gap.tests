@@ -79,3 +79,8 @@ test "statistics that are nearly equal aren't taken to be equal" {
   expect 0.0 < found[0].statistic - found[1].statistic < 2e-5
   expect found[0].probability.value < 0.99 * found[1].probability.value
 }
+
+// The gap at 3 mirrors the one at 1, and only rounding tells them apart.
+test "of two equal gaps, the lower is the one that's placed" {
+  expect run(curves_of([0.0, 1.0, 4.0, 5.0], [2.0, 3.0])).at == 1.0
+}
