@@ -25,6 +25,10 @@ test "the test matches its definition, over every deal" (a: SmallSample, b: Smal
   found = run(curves_of(before, after))
   expect found.statistic.is_near(plain_statistic(before, after), 1e-12)
   expect found.statistic.is_near(plain_ratio(before, after, found.at), 1e-12)
+  for x in (before + after).filter(value => value < found.at) {
+    expect plain_ratio(before, after, x) < found.statistic - 1e-12
+  }
+
   expect found.probability
     == Probability { value: plain_probability(before, after, plain_statistic), method: :exact }
 }
