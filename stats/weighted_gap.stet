@@ -26,9 +26,12 @@ pub data WeightedGap {
 pub fn run(curves: Curves) -> WeightedGap {
   ratios = ratios_of(curves)
   widest = ratios.find_max_by(ratio => ratio) else panic("samples aren't empty")
+  first = ratios.find_where(ratio => ratio >= least_equal_to(ratios[widest]))
+    else panic("the largest is among them")
+
   WeightedGap {
     statistic: ratios[widest],
-    at: curves.values[widest],
+    at: curves.values[first],
     probability: probability_of(Interleavings(curves), ratios[widest]),
   }
 }
