@@ -1,27 +1,26 @@
 # Notes
 
 ## Open questions
-- **Which test gives the verdict?** The spec names two tests and a band, and asks for one verdict. Here the least of the three probabilities decides, after allowing for there being three. The band votes because it sees a change in the slowest 1% or 2% that both tests miss. The price is that one probability just under the level usually isn't enough: beyond the smallest samples, it has to reach a third of the level. Simes' rule asks less, but breaks rule 5.
 - **How far should an approximate Anderson-Darling be trusted?** If a large tie has few values beyond it, it can be small enough to break rule 5, so the verdict ignores it at levels below that tie's share of the values. That limit was measured, not derived, and costs some sensitivity on coarsely rounded data. The test's own probability is still reported as it comes out, so `anderson_darling` alone has no such protection, and breaks rule 5 on such ties: by up to 2 times at 0.05, and 27 times at 0.00001. Should it report the verdict's limit as its least probability? It would then never find a difference in data that's mostly zeros.
-- **Which band?** The spec doesn't say. The usual one, from the Kolmogorov-Smirnov gap, is blind in the tails, which are what the spec cares about. So this one weighs each gap by its likelihood ratio.
-- **Should swapping the samples mirror the band?** The spec asks that only of the probability, and it doesn't. In simulation, 10 values before and 1,000 after showed half as many moved percentiles as the other order, and in three trials of ten only one order showed any. Mirroring it means widening one order's band or narrowing the other's, and measuring its coverage again.
-- **May the band miss slightly too often?** If one sample doesn't vary and the other is no larger, a 90% band can miss 11% of the time. Giving each sample a limit of its own, as only the larger has now, would widen it, but reports 7% to 20% fewer moved percentiles on ordinary data.
-- **Which Anderson-Darling statistic, when values tie?** The one that steps over ties together, as the spec asks of the largest gap, and not the one that uses midranks.
 
 ## Rules that must always hold
 1. The largest gap between the two curves is an exact fraction, and tied values are stepped over together.
 2. Swapping the samples changes no probability, and doesn't change the verdict.
 3. A percentile is reported as moved only when its whole band lies on one side of zero.
 4. A probability that's called exact is the share of all interleavings that are at least as extreme as mine.
-5. If nothing changed, I get a false alarm no more often than my significance level allows, however many percentiles I look at.
+5. If nothing changed, I get a false alarm no more often than my significance level allows, however many percentiles I look at. That's guaranteed where the probabilities are exact. Where one is approximate it's measured, and README.md gives the worst.
 6. I'm never told both that a percentile moved and that no difference was found.
 7. Input that has no answer is refused, and no value is silently dropped.
 
 ## Other rules
+- The least of the three probabilities gives the verdict, after allowing for there being three. Rule 5 comes before sensitivity.
+- The band is built on the weighted gap, since the one from the largest gap is blind in the tails.
+- Anderson-Darling steps over tied values together, without midranks.
+- When one sample doesn't vary, a 90% band may hold only 89% of the time. That's accepted, and the band isn't widened for it.
 - 0.0 and -0.0 are tied.
 - Statistics that differ only by rounding count as equally extreme: by 1e-12 of Anderson-Darling's, or by 1e-9 for the weighted gap.
 - A probability equal to the significance level counts as significant.
 - A percentile is the least of the sample's own values that has that percentage at or below it. Nothing is interpolated.
 - The band is for the shift between the sources' true percentiles. So it's endless at 0 and 100, and at any percentile that the samples are too small to locate, however far apart they are.
-- Swapping the samples negates each shift, but doesn't mirror the band, so it can change which percentiles moved.
+- Swapping the samples negates each shift, but needn't mirror the band, so it can change which percentiles moved.
 - A probability below about 1e-308 may come out as 0, and a shift too large for a float is infinite.
