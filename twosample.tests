@@ -226,3 +226,51 @@ test "a 95% band misses at most 5% of the time, when three equal values follow a
 
   expect misses <= 50
 }
+
+// Anderson-Darling's probability, which has to be the same after a swap, and in `compare`.
+fn summed_probability(before: [F64], after: [F64]) -> Probability {
+  alone = anderson_darling(before, after)
+  expect anderson_darling(after, before) == alone
+  expect compare(before, after, 0.05).anderson_darling == alone
+  alone.probability
+}
+
+// Each sample has some zeros, and then `before` has 1 to `split` and `after` the rest up to `last`.
+fn mostly_zero(zeros: Size, split: Size, other_zeros: Size, last: Size) -> (List<F64>, List<F64>) {
+  others = ramp(last, 1.0)
+  (List.filled(zeros, 0.0) + others[..split], List.filled(other_zeros, 0.0) + others[split..])
+}
+
+test "mostly zeros, with a true share of 1 in 10,000, aren't called much rarer" {
+  (before, after) = mostly_zero(20, 10, 435, 45)
+  expect anderson_darling(before, after).statistic.is_near(21.1851, 0.00005)
+  expect compare(before, after, 0.01).verdict == :different
+
+  found = summed_probability(before, after)
+  expect 0.00008 <= found.value <= 0.00013 and found.method == :approximate
+}
+
+test "mostly zeros, with a true share over 0.002, aren't significant at 0.001" {
+  ((before, after), least, most) = each(
+    (mostly_zero(42, 8, 908, 50), 0.00187, 0.003),
+    (mostly_zero(95, 5, 4855, 50), 0.00239, 0.0039),
+  )
+
+  expect least <= summed_probability(before, after).value <= most
+}
+
+test "samples that don't overlap are told apart, though most of one is cut off at a timeout" {
+  (before, after) = (ramp(10, 1.0), ramp(50, 11.0) + List.filled(139, 1000.0) + [1200.0])
+  expect anderson_darling(before, after).statistic.is_near(21.2511, 0.00005)
+  expect summed_probability(before, after).value <= 0.001
+}
+
+test "a plain difference is found among mostly zeros" {
+  (before, after) = mostly_zero(75, 25, 4875, 50)
+  expect summed_probability(before, after).value <= 0.001
+}
+
+test "30 and 30 with no ties have a known approximate probability" {
+  found = summed_probability(ramp(30, 1.0), ramp(30, 7.5))
+  expect found.value.is_near(0.010382, 0.0000005) and found.method == :approximate
+}
