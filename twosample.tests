@@ -1,4 +1,5 @@
 import random
+import ./model/rare_deals { Dealer, Pool, any_size, last_under, pool_around, ranked }
 import ./stats/helpers { SmallSample, all_deals, binomial, floats, ramp, tie_patterns, tied_deals }
 
 fn response_times(edit rng: random.Rng, size: Size) -> List<F64> {
@@ -273,4 +274,44 @@ test "a plain difference is found among mostly zeros" {
 test "30 and 30 with no ties have a known approximate probability" {
   found = summed_probability(ramp(30, 1.0), ramp(30, 7.5))
   expect found.value.is_near(0.010382, 0.0000005) and found.method == :approximate
+}
+
+// Draws deals of this pool from the common to the very rare, and holds Anderson-Darling's
+// probability to their true shares, give or take three standard errors of the drawing.
+fn expect_true_to_the_deals(pool: Pool) {
+  dealer = Dealer(pool)
+  ranks = ranked(dealer.draws(4000))
+  for level in [0.1, 0.01, 0.001, 1e-4, 1e-5, 2e-6, 3e-7] {
+    deal = last_under(ranks, level) else break
+    (before, after) = dealer.samples(deal.number)
+    reported = anderson_darling(before, after).probability.value
+    expect reported >= 0.8 * (deal.share - 3.0 * deal.error)
+    if deal.share + 3.0 * deal.error < 1e-6 { expect reported <= 0.001 }
+  }
+}
+
+test "wherever a large tie lies, a deal is neither called too rare nor missed" (seed: Int) {
+  set_time_limit(120s)
+  var rng = random.new(seed)
+  (tied, others) = (any_size(edit rng, 20, 4900), rng.between(30, 100))
+  expect_true_to_the_deals(pool_around(edit rng, tied, others))
+}
+
+test "so it is in larger pools, with more values outside the tie" (seed: Int) {
+  set_time_limit(120s)
+  var rng = random.new(seed)
+  (tied, others) = (any_size(edit rng, 100, 50_000), any_size(edit rng, 100, 500))
+  expect_true_to_the_deals(pool_around(edit rng, tied, others))
+}
+
+test "the shares from drawing deals agree with exact probabilities" {
+  dealer = Dealer(Pool { copies: [3, 1, 200, 2, 5, 1, 8, 1], size: 40 })
+  ranks = ranked(dealer.draws(20_000))
+  for level in [0.1, 1e-3, 1e-6] {
+    deal = last_under(ranks, level) else panic("this pool has rarer deals")
+    (before, after) = dealer.samples(deal.number)
+    exact = anderson_darling(before, after).probability
+    expect exact.method == :exact and deal.share.is_near(exact.value, 3.0 * deal.error)
+    expect deal.error < 0.1 * deal.share
+  }
 }
