@@ -5,13 +5,15 @@ part proofs/anderson_darling
 
 import math
 import ./bridge { Moments, Square }
+import ./bundles
 import ./curves { Counts, Curves, lead }
 import ./halves
 import ./interleavings { Interleavings, a_swap_keeps_the_interleavings }
 import ./probability { Chance, Probability }
 import ./runs { run_from_front }
+import ./spans { spans_of }
 
-// The approximation merges neighboring values into about this many squares, since finding their
+// The bridge merges neighboring values into about this many squares, since finding their
 // tail takes dozens of passes over them.
 const max_squares = 1024
 
@@ -60,8 +62,40 @@ fn exact_probability(interleavings: Interleavings, statistic: F64) -> Probabilit
   halves.share_adding_up_to(interleavings, threshold, (seen, tied) => term(sizes, seen, tied))
 }
 
-// Replaces the gap between the curves with a Brownian bridge that has the same covariances.
 fn approximate_probability(interleavings: Interleavings, statistic: F64) -> Probability {
+  value = if has_large_tie(interleavings) {
+    share_by_bundles(interleavings, statistic)
+  } else {
+    share_by_bridge(interleavings, statistic)
+  }
+
+  Probability { value, method: :approximate }
+}
+
+// One value beyond a tie can add the tie's size, over the smaller sample's, to the statistic. A
+// Brownian bridge has no such jumps, so beside a large tie it can be wrong by any factor.
+pub fn has_large_tie(interleavings: Interleavings) -> Bool {
+  large = max(4, interleavings.sizes.before.ceil_div(100))
+  for index in 0..interleavings.stops.size {
+    if run_from_front(interleavings, index).tied >= large { return true }
+  }
+
+  false
+}
+
+fn share_by_bundles(interleavings: Interleavings, statistic: F64) -> Chance {
+  // Many deals can have just this statistic, and a span of millions of terms rounds by more than
+  // `least_equal_to` allows.
+  threshold = statistic * (1.0 - 1e-10)
+  sizes = interleavings.sizes
+  spans = spans_of(interleavings)
+  bundles.share_adding_up_to(spans.map(span => span.run), sizes, threshold, (index, start, end) => {
+    spans[index].mean_sum(sizes, start, end)
+  })
+}
+
+// Replaces the gap between the curves with a Brownian bridge that has the same covariances.
+fn share_by_bridge(interleavings: Interleavings, statistic: F64) -> Chance {
   squares = squares_of(interleavings)
   moments = bridge.moments(squares)
 
@@ -70,7 +104,7 @@ fn approximate_probability(interleavings: Interleavings, statistic: F64) -> Prob
   stretch = (moments.variance / variance_of(interleavings)).sqrt()
   relative = statistic / moments.mean
   stretched = moments.mean * min(1.0 + (relative - 1.0) * stretch, relative.pow(stretch))
-  Probability { value: bridge.upper_tail(squares, stretched), method: :approximate }
+  bridge.upper_tail(squares, stretched)
 }
 
 // Below this, the approximation is too rough to base a verdict on. A tie multiplies its term by its

@@ -134,14 +134,14 @@ test "a trusted approximation is over a third of the truth, even with a tie near
   set_time_limit(120s)
   (before, total) = each((3, 1000), (6, 1000), (10, 300), (40, 150))
   end = total - each(1, 2, 20, 50)
-  tied = each(4, 20, 100, end)
+  tied = each(3, 4, 20, 100, end)
   interleavings = Interleavings {
     sizes: Counts { before, after: total - before },
     stops: List.filled_by(total, i => i + 1).filter(stop => stop <= end - tied or stop >= end),
   }
 
   for trusted in [least_trusted(interleavings), 2.0 * least_trusted(interleavings)] {
-    statistic = turning_point(x => approximate_probability(interleavings, x).value <= trusted)
+    statistic = turning_point(x => share_by_bridge(interleavings, x) <= trusted)
     expect probability_on_a_grid(interleavings, statistic) <= 3.0 * trusted
   }
 }
@@ -157,7 +157,8 @@ test "more interleavings than a float can hold are still counted" {
   sizes = Counts { before: 1200, after: 1200 }
   interleavings = Interleavings { sizes, stops: [600, 1200, 1800, 2400] }
   exact = exact_probability(interleavings, 2.0) else panic("there are only four values")
-  expect (exact.value / approximate_probability(interleavings, 2.0).value).is_near(1.0, 0.01)
+  expect (exact.value / share_by_bridge(interleavings, 2.0)).is_near(1.0, 0.01)
+  expect (approximate_probability(interleavings, 2.0).value / exact.value).is_near(1.1, 0.03)
 }
 
 test "merging the squares leaves none out" {
@@ -219,4 +220,40 @@ test "a lone value isn't called rare, among two huge ties and the values between
   steps = interleavings.stops.map(stop => Counts { before: 1, after: stop - 1 })
   statistic = statistic_of(Curves { sizes: interleavings.sizes, values: ramp(steps.size), steps })
   expect approximate_probability(interleavings, statistic).value >= 0.1
+}
+
+// These have a tiny sample, or few values outside the tie, so that they can be counted as well.
+test "beside a large tie, the approximation errs a little on the large side" {
+  set_time_limit(120s)
+  (before, others) = each((1, 600), (2, 150), (4, 40), (12, 22), (150, 16))
+  (below, tied) = (each(0, 1, others / 2, others - 1, others), 400)
+  interleavings = Interleavings {
+    sizes: Counts { before, after: others + tied - before },
+    stops: List.filled_by(others + 1, i => if i < below { i + 1 } else { i + tied }),
+  }
+
+  for statistic in [0.05, 1.3, 4.0, 12.0] {
+    exact = exact_probability(interleavings, statistic) else panic("these can be counted")
+    found = approximate_probability(interleavings, statistic).value
+    expect exact.value <= found <= 1.2 * exact.value + 1e-9
+  }
+}
+
+// No other deal is as extreme, so losing these to rounding would leave nothing.
+test "deals that have just the same statistic count, when a whole sample lies in the tie" {
+  curves = curves_of(
+    List.filled(8, 0.0),
+    List.filled(39_992, 0.0) + ramp(60_000, 1.0) + List.filled(100_000, 1e9),
+  )
+  expect 1.0 <= run(curves).probability.value / 0.2.powi(8) <= 1.2
+}
+
+test "a tie is large from four values, and from a hundredth of the smaller sample" {
+  (size, least) = each((5, 4), (400, 4), (401, 5), (1000, 10))
+  expect has_large_tie(
+    Interleavings(curves_of(ramp(size), ramp(2000, 0.5) + List.filled(least, -1.0)))
+  )
+  expect not has_large_tie(
+    Interleavings(curves_of(ramp(size), ramp(2000, 0.5) + List.filled(least - 1, -1.0)))
+  )
 }
