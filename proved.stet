@@ -6,7 +6,7 @@ import ./stats/interleavings { a_swap_keeps_the_interleavings }
 import ./stats/kolmogorov_smirnov as ks
 import ./stats/sample { Sample, count_up_to }
 import ./stats/weighted_gap
-import ./twosample { ShiftCurve, compare, kolmogorov_smirnov }
+import ./twosample { ShiftCurve, anderson_darling, compare, kolmogorov_smirnov }
 
 // The gap between the cumulative curves at x, times both sizes.
 spec fn scaled_gap(before: [F64], after: [F64], x: F64) -> Int {
@@ -56,6 +56,17 @@ pub proof fn compare_reports_the_same_gap(before: [F64], after: [F64], significa
   claim if compare(before, after, significance) returns whole
       and kolmogorov_smirnov(before, after) returns alone {
     identical(whole.kolmogorov_smirnov, alone)
+  }
+}
+
+pub proof fn compare_reports_the_same_anderson_darling(
+  before: [F64],
+  after: [F64],
+  significance: F64,
+) {
+  claim if compare(before, after, significance) returns whole
+      and anderson_darling(before, after) returns alone {
+    identical(whole.anderson_darling, alone)
   }
 }
 

@@ -107,7 +107,7 @@ fn share_by_bridge(interleavings: Interleavings, statistic: F64) -> Chance {
   bridge.upper_tail(squares, stretched)
 }
 
-// Below this, the approximation is too rough to base a verdict on. A tie multiplies its term by its
+// Below this, `share_by_bridge` is too rough to base a verdict on. A tie multiplies its term by its
 // size. If that term turns on only a few values, the statistic has rare jumps that a Brownian
 // bridge doesn't. The numbers here were chosen against the true false alarm rates of tied pools.
 pub fn least_trusted(interleavings: Interleavings) -> Chance {

@@ -19,7 +19,10 @@ pub fn combined_probability(
   weighted: Probability,
 ) -> Chance {
   claim result <= 3.0 * largest.value and result <= 3.0 * weighted.value
-  claim if summed.method == :exact { result <= 3.0 * summed.value }
+  claim if summed.method == :exact or ad.has_large_tie(interleavings) {
+    result <= 3.0 * summed.value
+  }
+
   claim every level: F64 {
     if 0.0 < level < 1.0 and result <= level {
       largest.value <= level or summed.value <= level or weighted.value <= level
@@ -28,6 +31,8 @@ pub fn combined_probability(
 
   trusted = match summed.method {
     :exact => summed.value
+    // Beside a large tie, the approximation errs on the large side.
+    :approximate if ad.has_large_tie(interleavings) => summed.value
     :approximate => max(summed.value, ad.least_trusted(interleavings))
   }
 

@@ -43,23 +43,35 @@ fn with_a_tie(size: Size, start: Int, end: Int) -> Interleavings {
 
 const rough = Probability { value: 1e-9, method: :approximate }
 
-test "an approximate Anderson-Darling keeps its say with no ties, or many values beyond them" {
+test "an approximate Anderson-Darling has its full say with no ties, or beside a large one" {
   expect uncounted(exact(1.0), rough, exact(1.0)) == 3.0 * 1e-9
-  (start, end, limit) =
-    each((0, 1000, 1.8e-5), (0, 1500, 1.08e-4), (500, 1000, 9e-6), (500, 1500, 7.2e-5))
+  (size, start, end) = each(
+    (1000, 0, 1000),
+    (1000, 0, 1500),
+    (1000, 500, 1000),
+    (1000, 500, 1500),
+    (50, 0, 96),
+    (50, 4, 100),
+    (50, 65, 98),
+  )
+  tied = with_a_tie(size, start, end)
+  expect combined_probability(tied, exact(1.0), rough, exact(1.0)) == 3.0 * 1e-9
+}
 
+test "a small tie limits an approximate Anderson-Darling less, the more values lie beyond it" {
+  (start, end, limit) = each(
+    (0, 3, 3.0 / 1999.0),
+    (0, 9, 4.0 / 1999.0),
+    (991, 1000, 1.621e-7),
+    (1991, 2000, 4.0 / 1991.0),
+  )
   tied = with_a_tie(1000, start, end)
   expect (combined_probability(tied, exact(1.0), rough, exact(1.0)) / limit).is_near(1.0, 0.001)
 }
 
-test "an approximate Anderson-Darling has no say if nearly all the values tie" {
-  (start, end, limit) = each((0, 96, 96.0 / 99.0), (4, 100, 1.0))
-  expect combined_probability(with_a_tie(50, start, end), exact(1.0), rough, exact(1.0)) == limit
-}
-
-test "a tie just under the top limits an approximate Anderson-Darling, and no other test" {
-  tied = with_a_tie(50, 65, 98)
-  expect combined_probability(tied, exact(1.0), rough, exact(1.0)) == 33.0 / 99.0
+test "a small tie just under the top limits an approximate Anderson-Darling, and no other test" {
+  tied = with_a_tie(50, 95, 98)
+  expect combined_probability(tied, exact(1.0), rough, exact(1.0)) == 3.0 / 99.0
   expect combined_probability(tied, exact(1.0), exact(1e-9), exact(1.0)) == 3.0 * 1e-9
   expect combined_probability(tied, rough, rough, exact(1.0)) == 3.0 * 1e-9
   expect combined_probability(tied, exact(1.0), rough, rough) == 3.0 * 1e-9
