@@ -7,6 +7,8 @@ import random
 // A pool has `copies[i]` copies of each value i, and `before` gets `size` of them all.
 pub data Pool { copies: List<Int>, size: Int }
 
+pub type Tool = kolmogorov_smirnov | anderson_darling | weighted_gap
+
 // A drawn deal. `Dealer.samples` makes it again from its `number`, and `weight` is the share of all
 // the deals that it stands for.
 pub data Draw { number: Int, weight: F64, statistic: F64 }
@@ -110,12 +112,13 @@ pub fn Dealer.samples(self, number: Int) -> (List<F64>, List<F64>) {
   (before, after)
 }
 
-// Draws about this many deals, and finds the Anderson-Darling statistic of each.
-pub fn Dealer.draws(self, wanted: Int) -> List<Draw> {
+// Draws about this many deals, which are the same ones for every tool.
+pub fn Dealer.draws(self, wanted: Int, tool: Tool = :anderson_darling) -> List<Draw> {
   count = wanted.round_up(@cuts.size)
   List.filled_by(count, number => {
     deal = @deal(number)
-    Draw { number, weight: 1.0 / (@boost(deal) * F64(count)), statistic: statistic_of(@pool, deal) }
+    weight = 1.0 / (@boost(deal) * F64(count))
+    Draw { number, weight, statistic: statistic_of(@pool, deal, tool) }
   })
 }
 
@@ -131,16 +134,30 @@ fn Dealer.boost(self, deal: [Int]) -> F64 {
   sum / F64(@cuts.size)
 }
 
-fn statistic_of(pool: Pool, deal: [Int]) -> F64 {
+// A number that puts the deals in the same order as the tool's statistic does.
+fn statistic_of(pool: Pool, deal: [Int], tool: Tool) -> F64 {
   (total, size) = (F64(pool.copies.sum()), F64(pool.size))
-  var sum = 0.0, seen = 0.0, taken = 0.0
+  var statistic = 0.0, seen = 0.0, taken = 0.0
   for i, tied in pool.copies[..deal.size - 1] {
     seen += F64(tied)
     taken += F64(deal[i])
-    sum += F64(tied) * (total * taken - size * seen).powi(2) / (seen * (total - seen))
+    gap = total * taken - size * seen
+    statistic = match tool {
+      :kolmogorov_smirnov => max(statistic, gap.abs())
+      :anderson_darling => statistic + F64(tied) * gap * gap / (seen * (total - seen))
+      :weighted_gap => {
+        apart = log_likelihood(taken, seen) + log_likelihood(size - taken, total - seen)
+        max(statistic, apart - log_likelihood(size, total))
+      }
+    }
   }
 
-  sum / (size * (total - size))
+  statistic
+}
+
+fn log_likelihood(hits: F64, tries: F64) -> F64 {
+  if hits == 0.0 or hits == tries { return 0.0 }
+  hits * (hits / tries).ln() + (tries - hits) * (-hits / tries).log1p()
 }
 
 // The draws from the most extreme to the least.
