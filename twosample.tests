@@ -271,6 +271,14 @@ test "a plain difference is found among mostly zeros" {
   expect summed_probability(before, after).value <= 0.001
 }
 
+// One deal in 100 gives `before` the spike, which makes up 98% of this statistic. Fewer than one in
+// 10,000 of those has dips that add as much as these do.
+test "dips in a steady reading are found, though a spike in the same sample dwarfs them" {
+  before = ramp(5) + List.filled(44, 100.0) + [200.0]
+  after = ramp(94, 5.0) + List.filled(4856, 100.0)
+  expect summed_probability(before, after).value <= 1e-6
+}
+
 test "30 and 30 with no ties have a known approximate probability" {
   found = summed_probability(ramp(30, 1.0), ramp(30, 7.5))
   expect found.value.is_near(0.010382, 0.0000005) and found.method == :approximate
