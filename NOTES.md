@@ -1,14 +1,14 @@
 # Notes
 
 ## Open questions
-- **How far should an approximate Anderson-Darling be trusted?** If a large tie has few values beyond it, it can be small enough to break rule 5, so the verdict ignores it at levels below that tie's share of the values. That limit was measured, not derived, and costs some sensitivity on coarsely rounded data. The test's own probability is still reported as it comes out, so `anderson_darling` alone has no such protection, and breaks rule 5 on such ties: by up to 2 times at 0.05, and 27 times at 0.00001. Should it report the verdict's limit as its least probability? It would then never find a difference in data that's mostly zeros.
+None.
 
 ## Rules that must always hold
 1. The largest gap between the two curves is an exact fraction, and tied values are stepped over together.
 2. Swapping the samples changes no probability, and doesn't change the verdict.
 3. A percentile is reported as moved only when its whole band lies on one side of zero.
 4. A probability that's called exact is the share of all interleavings that are at least as extreme as mine.
-5. If nothing changed, I get a false alarm no more often than my significance level allows, however many percentiles I look at. That's guaranteed where the probabilities are exact. Where one is approximate it's measured, and README.md gives the worst.
+5. If nothing changed, I get a false alarm no more often than my significance level allows, however many percentiles I look at. That's guaranteed where the probabilities are exact. Where one is approximate it's measured, and README.md gives the worst. Beside a large tie, `anderson_darling` alone may report as little as four fifths of a true share from 0.000001 to 0.1, and no less. `compare` has no such allowance.
 6. I'm never told both that a percentile moved and that no difference was found.
 7. Input that has no answer is refused, and no value is silently dropped.
 
@@ -16,6 +16,7 @@
 - The least of the three probabilities gives the verdict, after allowing for there being three. Rule 5 comes before sensitivity.
 - The band is built on the weighted gap, since the one from the largest gap is blind in the tails.
 - Anderson-Darling steps over tied values together, without midranks.
+- In a pool of up to 5,000 values, where at most 100 lie outside one tie, Anderson-Darling reports a true share under 0.000001 as 0.001 or less.
 - When one sample doesn't vary, a 90% band may hold only 89% of the time. That's accepted, and the band isn't widened for it.
 - 0.0 and -0.0 are tied.
 - Statistics that differ only by rounding count as equally extreme: by 1e-12 of Anderson-Darling's, or by 1e-9 for the weighted gap.
