@@ -11,6 +11,10 @@ None.
 5. If nothing changed, I get a false alarm no more often than my significance level allows, however many percentiles I look at. That's guaranteed where the probabilities are exact. Where one is approximate it's measured, and README.md gives the worst. Beside a large tie, `anderson_darling` alone may report as little as four fifths of a true share from 0.000001 to 0.1, and no less. `compare` has no such allowance.
 6. I'm never told both that a percentile moved and that no difference was found.
 7. Input that has no answer is refused, and no value is silently dropped.
+8. The chance that any budget's range misses its true excess is at most my level, however many budgets I give, for any sources and at any sizes. So a wrong pass or a wrong fail is at least that rare.
+9. A budget is over exactly when its whole range is above zero, and within exactly when it's all at or below zero. The range holds the measured excess.
+10. A release fails if any budget is over, and passes only if all are within.
+11. Reordering the budgets changes no budget's result. Where every percentage is zero, swapping the samples and reversing each direction changes no range and no outcome.
 
 ## Other rules
 - The least of the three probabilities gives the verdict, after allowing for there being three. Rule 5 comes before sensitivity.
@@ -25,3 +29,8 @@ None.
 - The band is for the shift between the sources' true percentiles. So it's endless at 0 and 100, and at any percentile that the samples are too small to locate, however far apart they are.
 - Swapping the samples negates each shift, but needn't mirror the band, so it can change which percentiles moved.
 - A probability below about 1e-308 may come out as 0, and a shift too large for a float is infinite.
+- The budgets share the level equally among the distinct percentiles that they name, so another budget at the same percentile widens no range.
+- Using exactly the allowance goes by the numbers as they're written. From 0.3 to 0.4 with an amount of 0.1, or from 3000 to 3123 with 4.1%, the excess is 0, though floats would leave a little over. There's no tolerance beyond that.
+- A budget's range allows for a source having negative values though its sample has none.
+- A budget at 0 or 100 is unclear, since no sample bounds its source. The exception is a fall of 100%, which is within wherever the percentile after is known not to be negative.
+- A refused budget is named by its index, from 0. The level is checked first, then the samples, then the budgets in order.
