@@ -1,0 +1,44 @@
+// A limit on how far one percentile may go, and how far a move exceeds it.
+
+import ./written { adds_up, percent_of }
+
+pub type Direction = rise | fall
+
+// The percentile may go in this direction by the amount, or by the percentage of its value before,
+// whichever is larger.
+pub data Budget {
+  percentile: F64,
+  direction: Direction = :rise,
+  amount: F64 = 0.0,
+  percentage: F64 = 0.0,
+}
+
+pub fn Budget.allowance(self, before: F64) -> F64 {
+  if @percentage == 0.0 or before <= 0.0 { return @amount }
+  max(@amount, percent_of(@percentage, before))
+}
+
+// Puts the two in the order in which the limited direction is upward.
+pub fn Direction.upward<T: Plain>(self, before: T, after: T) -> (T, T) {
+  match self {
+    :rise => (before, after)
+    :fall => (after, before)
+  }
+}
+
+// How far the percentile went in the limited direction, less the allowance. Either value may be
+// infinite, to stand for one that nothing bounds.
+//
+// A range is found from the ends of the places where the percentiles could be, which relies on this
+// going only one way as either value grows. That's why a fall's percentage can't be over 100.
+pub fn Budget.excess(self, before: F64, after: F64) -> F64 {
+  // However high it started, a fall of 100% may end at zero.
+  if before == F64.infinity() and @direction == :fall and @percentage == 100.0 { return -after }
+
+  (lower, higher) = @direction.upward(before, after)
+  went = higher - lower
+  if not went.is_finite() { return went }
+
+  allowance = @allowance(before)
+  if adds_up(lower, allowance, higher) { 0.0 } else { went - allowance }
+}
