@@ -179,7 +179,7 @@ fn ShiftCurve.cover_true_percentile(self, edit band: Band, percentile: F64) {
 
 // How many of a sample's values could be below the true percentile, with less than this misfit. The
 // range leaves out its end.
-fn plausible_counts(percentile: F64, size: Size, allowance: F64) -> (Int, Int) {
+pub fn plausible_counts(percentile: F64, size: Size, allowance: F64) -> (Int, Int) {
   height = percentile / 100.0
   middle = rank_of(percentile, size)
   first = first_where(0, middle, count => misfit(count, size, height) < allowance)
