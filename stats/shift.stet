@@ -187,7 +187,7 @@ pub fn plausible_counts(percentile: F64, size: Size, allowance: F64) -> (Int, In
   (first, end)
 }
 
-fn value_at(sample: Sample, percentile: F64) -> F64 {
+pub fn value_at(sample: Sample, percentile: F64) -> F64 {
   claim result.is_finite() and is_percentile(result, sample.values, percentile)
 
   rank = rank_of(percentile, sample.values.size)
@@ -205,7 +205,7 @@ fn rank_of(percentile: F64, size: Size) -> Int {
 }
 
 // Nothing bounds what lies beyond either end of a sample.
-fn ranked(sample: Sample, rank: Int) -> F64 {
+pub fn ranked(sample: Sample, rank: Int) -> F64 {
   if rank == 0 { return -F64.infinity() }
   if rank == sample.values.size + 1 { return F64.infinity() }
   sample.values[rank - 1]

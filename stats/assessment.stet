@@ -1,0 +1,80 @@
+// Holds two samples to one budget.
+
+import ./budget { Budget }
+import ./places { likely_pairs }
+import ./sample { Sample }
+import ./shift { ranked, value_at }
+
+// `unclear` means that the range allows for both of the others.
+pub type Outcome = over | within | unclear
+
+pub type Assessment {
+  pub readonly budget: Budget,
+  // The budget's percentile of each sample.
+  pub readonly before: F64,
+  pub readonly after: F64,
+  pub readonly shift: F64,
+  // The shift as a percentage of `before`, if that's above zero.
+  pub readonly shift_percentage: F64?,
+  pub readonly allowance: F64,
+  // How far the percentile went in the limited direction, less the allowance.
+  pub readonly excess: F64,
+  // The range for the true excess. An end is infinite where the samples are too small to bound it.
+  pub readonly low: F64,
+  pub readonly high: F64,
+  pub readonly outcome: Outcome,
+}
+  claim @shift == @after - @before and @low <= @excess <= @high
+  claim (@shift_percentage is not none) == (@before > 0.0)
+  claim (@outcome == :over) == (@low > 0.0 and @high > 0.0)
+  claim (@outcome == :within) == (@low <= 0.0 and @high <= 0.0)
+
+// `log_level` is the log of the chance that the range may miss the true excess.
+pub fn assess(budget: Budget, before: Sample, after: Sample, log_level: F64) -> Assessment {
+  start = value_at(before, budget.percentile)
+  end = value_at(after, budget.percentile)
+  excess = budget.excess(start, end)
+  (least, most) = true_excess(budget, before, after, log_level)
+  low = if least < excess { least } else { excess }
+  high = if most > excess { most } else { excess }
+
+  Assessment {
+    budget,
+    before: start,
+    after: end,
+    shift: end - start,
+    shift_percentage: if start > 0.0 { as_percentage(end - start, start) } else { none },
+    allowance: budget.allowance(start),
+    excess,
+    low,
+    high,
+    outcome: if low > 0.0 { :over } else if high <= 0.0 { :within } else { :unclear },
+  }
+}
+
+// The least and the most that the excess can be, wherever the true percentiles are likely to lie.
+fn true_excess(budget: Budget, before: Sample, after: Sample, log_level: F64) -> (F64, F64) {
+  // Taken this way round, a fall is the very same calculation as a rise with the samples swapped.
+  (lower, higher) = match budget.direction {
+    :rise => (before, after)
+    :fall => (after, before)
+  }
+
+  var least = F64.infinity(), most = -F64.infinity()
+  for row in likely_pairs(budget.percentile, lower.values.size, higher.values.size, log_level) {
+    least = min(least, excess_at(budget, ranked(lower, row.count + 1), ranked(higher, row.least)))
+    most = max(most, excess_at(budget, ranked(lower, row.count), ranked(higher, row.most + 1)))
+  }
+
+  (least, most)
+}
+
+fn excess_at(budget: Budget, lower: F64, higher: F64) -> F64 {
+  (before, after) = budget.direction.upward(lower, higher)
+  budget.excess(before, after)
+}
+
+// Multiplying first makes 29 in 100 come to exactly 29, but can overflow.
+fn as_percentage(part: F64, whole: F64) -> F64 {
+  if (100.0 * part).is_finite() { 100.0 * part / whole } else { 100.0 * (part / whole) }
+}
