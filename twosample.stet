@@ -1,4 +1,5 @@
-// Says whether two samples differ, and which percentiles moved. Start with `compare`.
+// Says whether two samples differ, and which percentiles moved. Start with `compare`, or to hold a
+// release to limits on a few percentiles, with `check_release`.
 //
 // The samples may be in any order, have different sizes and hold ties. Their values are taken to be
 // independent measurements.
@@ -6,24 +7,34 @@
 pub module
 
 import ./stats/anderson_darling as ad
+import ./stats/assessment
+import ./stats/budget
 import ./stats/curves { Curves }
 import ./stats/fraction
 import ./stats/interleavings { Interleavings }
 import ./stats/kolmogorov_smirnov as ks
 import ./stats/probability as probabilities
+import ./stats/release
 import ./stats/sample { Sample, is_usable }
 import ./stats/shift
 import ./stats/verdict { combined_probability, decide, deciding_level }
 import ./stats/weighted_gap
 
 pub type AndersonDarling = ad.AndersonDarling
+pub type Assessment = assessment.Assessment
+pub type Budget = budget.Budget
+pub type BudgetFault = sample.BudgetFault
 pub type Chance = probabilities.Chance
+pub type Direction = budget.Direction
 pub type Fraction = fraction.Fraction
 pub type KolmogorovSmirnov = ks.KolmogorovSmirnov
 pub type Method = probabilities.Method
 pub type Movement = shift.Movement
+pub type Outcome = assessment.Outcome
 pub type Probability = probabilities.Probability
 pub type Problem = sample.Problem
+pub type ReleaseCheck = release.ReleaseCheck
+pub type ReleaseVerdict = release.ReleaseVerdict
 pub type Shift = shift.Shift
 pub type ShiftCurve = shift.ShiftCurve
 pub type Side = sample.Side
@@ -111,6 +122,18 @@ pub fn shift_curve(before: [F64], after: [F64], significance: F64) -> ShiftCurve
 
   check_significance(significance)
   shift.curve_between(Sample(before, :before), Sample(after, :after), significance)
+}
+
+// Says whether each budget was kept. `significance` is the chance that you accept of any range
+// missing its true excess, and so of a wrong pass or a wrong fail.
+pub fn check_release(
+  before: [F64],
+  after: [F64],
+  significance: F64,
+  budgets: [Budget],
+) -> ReleaseCheck fails Problem {
+  check_significance(significance)
+  release.run(Sample(before, :before), Sample(after, :after), significance, budgets)
 }
 
 fn check_significance(significance: F64) fails Problem {

@@ -1,0 +1,57 @@
+// Holds two samples to a list of budgets, which share one significance level.
+
+import ./assessment { Assessment, assess }
+import ./budget { Budget }
+import ./sample { BudgetFault, Problem, Sample }
+
+pub type ReleaseVerdict = fail | pass | undecided
+
+pub type ReleaseCheck {
+  pub readonly verdict: ReleaseVerdict,
+  pub readonly significance: F64,
+  // One for each budget, in the caller's order.
+  pub readonly assessments: List<Assessment>,
+}
+  claim @assessments.size > 0
+  claim (@verdict == :fail) == any found in @assessments { found.outcome == :over }
+  claim (@verdict == :pass) == every found in @assessments { found.outcome == :within }
+
+pub fn run(
+  before: Sample,
+  after: Sample,
+  significance: F64,
+  budgets: [Budget],
+) -> ReleaseCheck fails Problem {
+  if budgets.is_empty() { fail :no_budgets }
+  for index, budget in budgets {
+    if fault_of(budget, before, after) is some(fault) { fail :bad_budget(index, fault) }
+  }
+
+  // Budgets at one percentile go by the same likely ranks. If those hold the true percentiles, none
+  // of their ranges misses, so they need only one share of the level between them.
+  log_level = significance.ln() - F64(count_percentiles(budgets)).ln()
+  assessments = budgets.map(budget => assess(budget, before, after, log_level))
+  ReleaseCheck { verdict: verdict_of(assessments), significance, assessments }
+}
+
+fn fault_of(budget: Budget, before: Sample, after: Sample) -> BudgetFault? {
+  Budget { percentile, direction, amount, percentage } = budget
+  if not (0.0 <= percentile <= 100.0) { return :bad_percentile(percentile) }
+  if not amount.is_finite() or amount < 0.0 { return :bad_amount(amount) }
+  if not percentage.is_finite() or percentage < 0.0 { return :bad_percentage(percentage) }
+  if direction == :fall and percentage > 100.0 { return :fall_over_100(percentage) }
+  if percentage > 0.0 and before.values[0] < 0.0 { return :negative_value(:before) }
+  if percentage > 0.0 and after.values[0] < 0.0 { return :negative_value(:after) }
+  none
+}
+
+fn count_percentiles(budgets: [Budget]) -> Int {
+  var percentiles = budgets.map(budget => budget.percentile).sorted()
+  percentiles.dedup()
+  percentiles.size
+}
+
+fn verdict_of(assessments: [Assessment]) -> ReleaseVerdict {
+  if assessments.any(found => found.outcome == :over) { return :fail }
+  if assessments.all(found => found.outcome == :within) { :pass } else { :undecided }
+}

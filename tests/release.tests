@@ -1,0 +1,157 @@
+// The worked cases of `check_release`, as a caller sees them.
+
+import twosample { Assessment, Budget, BudgetFault, Outcome, Problem, ReleaseCheck, check_release }
+
+// Each whole number once.
+fn span(first: Int, last: Int) -> List<F64> {
+  List.filled_by(last - first + 1, i => F64(first + i))
+}
+
+fn outcomes(check: ReleaseCheck) -> List<Outcome> { check.assessments.map(found => found.outcome) }
+
+fn ranges(check: ReleaseCheck) -> List<(F64, F64)> {
+  check.assessments.map(found => (found.low, found.high))
+}
+
+fn figures(found: Assessment) -> (F64, F64, F64, F64) {
+  (found.before, found.after, found.allowance, found.excess)
+}
+
+fn median_up_by_100(amount: F64) -> ReleaseCheck {
+  check_release(span(1, 1000), span(101, 1100), 0.05, [Budget { percentile: 50.0, amount }])
+}
+
+test "one budget has a range that's much narrower than the band" {
+  check = median_up_by_100(0.0)
+  median = check.assessments[0]
+  expect figures(median) == (500.0, 600.0, 0.0, 100.0)
+  expect median.shift == 100.0 and median.shift_percentage == 20.0
+  expect 40.0 < median.low and median.high < 160.0
+  expect outcomes(check) == [:over] and check.verdict == :fail
+}
+
+test "a larger amount makes that unclear, and then within" {
+  unclear = median_up_by_100(100.0)
+  expect unclear.assessments[0].excess == 0.0
+  expect outcomes(unclear) == [:unclear] and unclear.verdict == :undecided
+
+  kept = median_up_by_100(160.0)
+  expect outcomes(kept) == [:within] and kept.verdict == :pass
+}
+
+test "three budgets share the level, and falls are the same with the samples swapped" {
+  rises = [50.0, 90.0, 99.0].map(percentile => Budget { percentile })
+  check = check_release(span(1, 1000), span(101, 1100), 0.05, rises)
+  expect outcomes(check) == [:over, :over, :over]
+  expect 30.0 < check.assessments[0].low and check.assessments[0].high < 170.0
+
+  falls = rises.map(budget => Budget { ..budget, direction: :fall })
+  swapped = check_release(span(101, 1100), span(1, 1000), 0.05, falls)
+  expect ranges(swapped) == ranges(check) and outcomes(swapped) == outcomes(check)
+}
+
+test "doubling the slowest hundredth fails only the budget in the tail" {
+  before = span(1, 3000)
+  after = before.map(ms => if ms > 2970.0 { 2.0 * ms } else { ms })
+  budgets = [50.0, 90.0, 99.5].map(percentile => Budget { percentile, percentage: 10.0 })
+  check = check_release(before, after, 0.05, budgets)
+  expect outcomes(check) == [:within, :within, :over] and check.verdict == :fail
+  expect figures(check.assessments[2]) == (2985.0, 5970.0, 298.5, 2686.5)
+  expect check_release(before, before, 0.05, budgets).verdict == :pass
+}
+
+test "ten values are enough for a median" {
+  expect outcomes(check_release(span(1, 10), span(1001, 1010), 0.05, [Budget { percentile: 50.0 }]))
+    == [:over]
+}
+
+test "a hundred values are too few for the 99th percentile" {
+  budgets = [50.0, 99.0].map(percentile => Budget { percentile, amount: 1000.0 })
+  check = check_release(span(1, 100), span(1, 100), 0.05, budgets)
+  expect outcomes(check) == [:within, :unclear] and check.verdict == :undecided
+  expect check.assessments[1].high == F64.infinity()
+}
+
+test "using exactly the allowance is within" {
+  budgets = [Budget { percentile: 50.0, amount: 5.0, percentage: 29.0 }]
+  exact = check_release(List.filled(200, 100.0), List.filled(200, 129.0), 0.05, budgets)
+  expect figures(exact.assessments[0]) == (100.0, 129.0, 29.0, 0.0) and outcomes(exact) == [:within]
+
+  past = check_release(List.filled(200, 100.0), List.filled(200, 130.0), 0.05, budgets)
+  expect past.assessments[0].excess == 1.0 and outcomes(past) == [:over]
+}
+
+test "a percentile that's zero has no percentage, and can be within" {
+  zeros = List.filled(900, 0.0)
+  check = check_release(zeros + span(1, 100), zeros + span(51, 150), 0.05, [
+    Budget { percentile: 50.0, percentage: 10.0 },
+    Budget { percentile: 95.0, amount: 8.0, percentage: 10.0 },
+  ])
+
+  expect check.assessments[0].shift == 0.0 and check.assessments[0].shift_percentage is none
+  expect figures(check.assessments[1]) == (50.0, 100.0, 8.0, 42.0)
+  expect outcomes(check) == [:within, :over]
+}
+
+test "one percentile can have a budget in each direction" {
+  check = check_release(span(1001, 2000), span(701, 1700), 0.05, [
+    Budget { percentile: 10.0, direction: :fall, percentage: 10.0 },
+    Budget { percentile: 10.0 },
+  ])
+
+  expect check.assessments.map(figures)
+    == [(1100.0, 800.0, 110.0, 190.0), (1100.0, 800.0, 0.0, -300.0)]
+  expect check.assessments.all(found => found.shift == -300.0)
+  expect outcomes(check) == [:over, :within]
+}
+
+test "a percentage is refused if either sample has a negative value" {
+  budgets = [Budget { percentile: 50.0, amount: 1.0 }, Budget { percentile: 90.0, percentage: 5.0 }]
+  expect check_release([-1.0, 2.0, 3.0], span(1, 3), 0.05, budgets) fails :bad_budget(
+    1,
+    :negative_value(:before),
+  )
+  expect check_release(span(1, 3), [2.0, -1.0, 3.0], 0.05, budgets) fails :bad_budget(
+    1,
+    :negative_value(:after),
+  )
+  expect check_release([-1.0, 2.0, 3.0], span(1, 3), 0.05, budgets[..1]).verdict == :undecided
+  expect check_release([-0.0], [0.0], 0.05, budgets).verdict == :undecided
+}
+
+fn refusal_of(budgets: [Budget]) -> Text {
+  _ = check_release(span(1, 3), span(1, 3), 0.05, budgets) catch problem { return "{problem}" }
+  "no refusal"
+}
+
+test "a refusal says which budget, and why" {
+  fine = Budget { percentile: 50.0 }
+  cases: List<(Budget, Text)> = [
+    (Budget { percentile: 101.0 }, "percentile 101 isn't from 0 to 100"),
+    (Budget { percentile: F64.nan() }, "percentile NaN isn't from 0 to 100"),
+    (Budget { ..fine, amount: -1.0 }, "amount -1 is negative or isn't finite"),
+    (Budget { ..fine, amount: F64.infinity() }, "amount Infinity is negative or isn't finite"),
+    (Budget { ..fine, percentage: -1.0 }, "percentage -1 is negative or isn't finite"),
+    (Budget { ..fine, percentage: F64.nan() }, "percentage NaN is negative or isn't finite"),
+    (Budget { ..fine, direction: :fall, percentage: 101.0 }, "fall of 101% is more than 100%"),
+  ]
+
+  for (budget, why) in cases {
+    expect refusal_of([budget]) == "the budget at index 0 is refused, since its {why}"
+    expect refusal_of([fine, budget, budget]) == "the budget at index 1 is refused, since its {why}"
+  }
+
+  expect refusal_of([]) == "there are no budgets"
+  expect refusal_of([Budget { ..fine, percentage: 101.0 }]) == "no refusal"
+  expect refusal_of([Budget { ..fine, direction: :fall, percentage: 100.0 }]) == "no refusal"
+}
+
+expect "{BudgetFault.negative_value(:after)}"
+  == "it has a percentage and the after sample has a negative value"
+
+test "bad samples and levels are refused as in the other calls" {
+  budgets = [Budget { percentile: 50.0 }]
+  expect check_release([], [1.0], 0.05, budgets) fails :empty(:before)
+  expect check_release([1.0], [2.0, F64.nan()], 0.05, budgets) fails :not_finite(:after, 1)
+  expect check_release([1.0], [2.0], each(0.0, 1.0, F64.nan()), budgets) fails :bad_significance(_)
+}
