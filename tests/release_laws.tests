@@ -1,0 +1,170 @@
+// What `check_release` promises for any samples and budgets.
+
+import random
+import twosample { Budget, Outcome, ReleaseCheck, check_release, shift_curve }
+
+type ModestSize = Int where 1 <= it <= 120
+
+// The narrowest spread makes ties.
+fn any_sample(edit rng: random.Rng, size: Size) -> List<F64> {
+  (start, spread) = (rng.below(30), 10.pow(rng.between(1, 4)))
+  List.filled_by(size, _ => F64(start + rng.below(spread)) / 10.0)
+}
+
+fn any_budgets(edit rng: random.Rng) -> List<Budget> {
+  percentiles = [0.0, -0.0, 5.0, 25.0, 50.0, 50.0, 66.6, 90.0, 99.0, 100.0]
+  List.filled_by(rng.between(1, 5), _ => Budget {
+    percentile: percentiles[rng.below(percentiles.size)],
+    direction: if rng.chance(0.5) { :rise } else { :fall },
+    amount: F64(rng.below(20)) / 10.0,
+    percentage: F64(rng.below(5) * 25),
+  })
+}
+
+test "the figures are the shift curve's" (seed: Int, size: ModestSize, other: ModestSize) {
+  var rng = random.new(seed)
+  (before, after) = (any_sample(edit rng, size), any_sample(edit rng, other))
+  budgets = any_budgets(edit rng)
+  curve = shift_curve(before, after, 0.05)
+  check = check_release(before, after, 0.05, budgets)
+  expect check.assessments.map(found => found.budget) == budgets
+  for found in check.assessments {
+    point = curve.at(found.budget.percentile)
+    expect (found.before, found.after, found.shift) == (point.before, point.after, point.shift)
+  }
+}
+
+test "reordering the budgets changes no result" (seed: Int, size: ModestSize, other: ModestSize) {
+  var rng = random.new(seed)
+  (before, after) = (any_sample(edit rng, size), any_sample(edit rng, other))
+  budgets = any_budgets(edit rng)
+  var order = List.filled_by(budgets.size, i => i)
+  rng.shuffle(edit order)
+
+  check = check_release(before, after, 0.05, budgets)
+  shuffled = check_release(before, after, 0.05, order.map(i => budgets[i]))
+  expect shuffled.verdict == check.verdict
+  expect ranges(shuffled) == order.map(i => ranges(check)[i])
+}
+
+fn ranges(check: ReleaseCheck) -> List<(F64, F64, F64, Outcome)> {
+  check.assessments.map(found => (found.low, found.excess, found.high, found.outcome))
+}
+
+test "a swap with each direction reversed changes nothing" (
+  seed: Int,
+  size: ModestSize,
+  other: ModestSize,
+) {
+  var rng = random.new(seed)
+  before = any_sample(edit rng, size).map(value => value - 2.5)
+  after = any_sample(edit rng, other).map(value => value - 2.5)
+  budgets = any_budgets(edit rng).map(budget => Budget { ..budget, percentage: 0.0 })
+  reversed = budgets.map(budget => Budget {
+    ..budget,
+    direction: if budget.direction == :rise { :fall } else { :rise },
+  })
+
+  expect ranges(check_release(after, before, 0.05, reversed))
+    == ranges(check_release(before, after, 0.05, budgets))
+}
+
+test "only a budget at another percentile widens a range" {
+  values = List.filled_by(1000, i => F64(i))
+  median = Budget { percentile: 50.0 }
+  alone = check_release(values, values, 0.05, [median])
+  same = check_release(values, values, 0.05, [median, Budget { ..median, direction: :fall }])
+  another = check_release(values, values, 0.05, [median, Budget { percentile: 90.0 }])
+  halved = check_release(values, values, 0.025, [median])
+  expect ranges(same)[0] == ranges(alone)[0] and ranges(another)[0] == ranges(halved)[0]
+  expect another.assessments[0].high > alone.assessments[0].high
+}
+
+test "the ranges at three percentiles lie inside the band, even the one from `shift_curve` alone" {
+  var rng = random.new(1)
+  (size, other) = each((100, 100), (1000, 1000), (200, 5000), (5000, 200), (30_000, 30_000))
+  spread = each(0.1, 1.0, 10.0)
+  before = List.filled_by(size, _ => rng.normal())
+  after = List.filled_by(other, _ => spread * rng.normal())
+  budgets = [10.0, 50.0, 75.0].map(percentile => Budget { percentile })
+  curve = shift_curve(before, after, 0.05)
+  for found in check_release(before, after, 0.05, budgets).assessments {
+    band = curve.at(found.budget.percentile)
+    expect band.low <= found.low and found.high <= band.high
+    expect found.high - found.low < band.high - band.low
+  }
+}
+
+// Each source is given by its true percentiles. `cliff` leaps at each tenth, and is nearly flat in
+// between, so that a range misses whenever its ranks do.
+type Source = even | long_tailed | cliff | few_values | mostly_zero | constant
+
+fn Source.value_at(self, height: F64) -> F64 {
+  match self {
+    :even => 100.0 * height
+    :long_tailed => 1.0 / (1.0 - height).powi(2)
+    :cliff => 1000.0 * (10.0 * height).ceil() + height
+    :few_values => (4.0 * height).ceil()
+    :mostly_zero => max(height - 0.9, 0.0) * 1000.0
+    :constant => 50.0
+  }
+}
+
+const mixed_budgets: List<Budget> = [
+  Budget { percentile: 10.0, direction: :fall, percentage: 50.0 },
+  Budget { percentile: 50.0 },
+  Budget { percentile: 50.0, direction: :fall, amount: 2.0, percentage: 25.0 },
+  Budget { percentile: 90.0, amount: 5.0, percentage: 200.0 },
+]
+
+fn misses(check: ReleaseCheck, first: Source, second: Source) -> Bool {
+  check.assessments.any(found => {
+    budget = found.budget
+    before = first.value_at(budget.percentile / 100.0)
+    after = second.value_at(budget.percentile / 100.0)
+    went = if budget.direction == :rise { after - before } else { before - after }
+    excess = went - max(budget.amount, budget.percentage * before / 100.0)
+    not (found.low - 1e-9 <= excess <= found.high + 1e-9)
+  })
+}
+
+test "the ranges all hold their true excesses, as often as the level says" {
+  set_time_limit(120s)
+  (first, second) = (each(Source.all), each(Source.all))
+  (size, other) = each((3, 40), (26, 26), (200, 60))
+  (trials, level) = (400, 0.2)
+  var rng = random.new(1), missed = 0
+  for _ in 0..trials {
+    before = List.filled_by(size, _ => first.value_at(rng.float()))
+    after = List.filled_by(other, _ => second.value_at(rng.float()))
+    missed += Int(misses(check_release(before, after, level, mixed_budgets), first, second))
+  }
+
+  expect F64(missed) <= level * F64(trials)
+}
+
+// The chance that `count` of this many values are low, if each is low half the time.
+fn chance_of(count: Int, size: Int) -> F64 {
+  var chance = 0.5.powi(size)
+  for i in 1..=count { chance *= F64(size - count + i) / F64(i) }
+  chance
+}
+
+// Each source is 0 half the time and otherwise 1, so its median is only just 0, and a sample's is
+// as often 1. The true excess is 0, and every sample that they can give is tried.
+test "a wrong fail is as rare as the level says, for sources that teeter between two values" {
+  (size, other, level) = (each(1, 4, 9, 26), each(2, 9, 40), each(0.5, 0.05))
+  budgets = [Budget { percentile: 50.0 }, Budget { percentile: 50.0, direction: :fall }]
+  var wrong = 0.0
+  for i in 0..=size {
+    for j in 0..=other {
+      before = List.filled(i, 0.0) + List.filled(size - i, 1.0)
+      after = List.filled(j, 0.0) + List.filled(other - j, 1.0)
+      if check_release(before, after, level, budgets).verdict == :fail {
+        wrong += chance_of(i, size) * chance_of(j, other)
+      }
+    }
+  }
+
+  expect wrong <= level
+}
