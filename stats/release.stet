@@ -2,6 +2,7 @@
 
 import ./assessment { Assessment, assess }
 import ./budget { Budget }
+import ./report { report_line }
 import ./sample { BudgetFault, Problem, Sample }
 
 pub type ReleaseVerdict = fail | pass | undecided
@@ -15,6 +16,12 @@ pub type ReleaseCheck {
   claim @assessments.size > 0
   claim (@verdict == :fail) == any found in @assessments { found.outcome == :over }
   claim (@verdict == :pass) == every found in @assessments { found.outcome == :within }
+
+// The verdict, and then a line for each budget, with no newline at the end.
+pub fn ReleaseCheck.report(self) -> Text {
+  heading = "Release check: {@verdict}, at a significance level of {@significance}."
+  ([heading] + @assessments.map(report_line)).join("\n")
+}
 
 pub fn run(
   before: Sample,

@@ -70,6 +70,7 @@ test "a hundred values are too few for the 99th percentile" {
   check = check_release(span(1, 100), span(1, 100), 0.05, budgets)
   expect outcomes(check) == [:within, :unclear] and check.verdict == :undecided
   expect check.assessments[1].high == F64.infinity()
+  expect check.report().lines().map(line => line.contains("too few values")) == [false, false, true]
 }
 
 test "using exactly the allowance is within" {
@@ -154,4 +155,36 @@ test "bad samples and levels are refused as in the other calls" {
   expect check_release([], [1.0], 0.05, budgets) fails :empty(:before)
   expect check_release([1.0], [2.0, F64.nan()], 0.05, budgets) fails :not_finite(:after, 1)
   expect check_release([1.0], [2.0], each(0.0, 1.0, F64.nan()), budgets) fails :bad_significance(_)
+}
+
+test "a report has the verdict, and each budget's outcome, limit and figures" {
+  zeros = List.filled(900, 0.0)
+  check = check_release(zeros + span(1, 100), zeros + span(51, 150), 0.05, [
+    Budget { percentile: 50.0, direction: :fall },
+    Budget { percentile: 95.0, amount: 8.0, percentage: 10.0 },
+    Budget { percentile: 99.9, amount: 50.0 },
+  ])
+
+  expect check.report().lines() == [
+    "Release check: fail, at a significance level of 0.05.",
+    "within: percentile 50 may not fall. It went from 0 to 0 (0). "
+      + "Less the allowance of 0, that's an excess of 0 (the true excess is from 0 to 0).",
+    "over: percentile 95 may rise by the larger of 8 and 10%. It went from 50 to 100 (+50, +100%). "
+      + "Less the allowance of 8, that's an excess of 42 (the true excess is from 13 to 71).",
+    "unclear: percentile 99.9 may rise by 50. It went from 99 to 149 (+50, +50.5051%). "
+      + "Less the allowance of 50, that's an excess of 0 "
+      + "(the true excess is from -Infinity to Infinity). There are too few values to tell.",
+  ]
+}
+
+test "a report blames too few values only for an unclear budget with an endless range" {
+  expect not median_up_by_100(100.0).report().contains("too few")
+
+  over = check_release(span(1, 1000), span(5001, 5100), 0.05, [Budget { percentile: 99.0 }])
+  expect outcomes(over) == [:over] and over.assessments[0].high == F64.infinity()
+  expect not over.report().contains("too few")
+
+  lowest = check_release(span(1, 1000), span(11, 110), 0.05, [Budget { percentile: 1.0 }])
+  expect outcomes(lowest) == [:unclear] and lowest.assessments[0].high.is_finite()
+  expect lowest.report().contains("too few values")
 }

@@ -1,0 +1,50 @@
+// Puts a budget's result into words, for a build log.
+
+import ./assessment { Assessment }
+import ./budget { Budget }
+
+const shown_digits = 6
+
+pub fn report_line(found: Assessment) -> Text {
+  percentage = if found.shift_percentage is some(share) { ", {signed(share)}%" } else { "" }
+  is_endless = not found.low.is_finite() or not found.high.is_finite()
+  sentences: List<Text> = [
+    "{found.outcome}: percentile {found.budget.percentile} {limit_of(found.budget)}.",
+    "It went from {figure(found.before)} to {figure(found.after)}",
+    "({signed(found.shift)}{percentage}).",
+    "Less the allowance of {figure(found.allowance)}, that's an excess of {figure(found.excess)}",
+    "(the true excess is from {figure(found.low)} to {figure(found.high)}).",
+  ]
+
+  line = sentences.join(" ")
+  if found.outcome == :unclear and is_endless {
+    line + " There are too few values to tell."
+  } else {
+    line
+  }
+}
+
+fn limit_of(budget: Budget) -> Text {
+  Budget { direction, amount, percentage, .. } = budget
+  match (amount > 0.0, percentage > 0.0) {
+    (false, false) => "may not {direction}"
+    (true, false) => "may {direction} by {amount}"
+    (false, true) => "may {direction} by {percentage}%"
+    (true, true) => "may {direction} by the larger of {amount} and {percentage}%"
+  }
+}
+
+fn signed(value: F64) -> Text {
+  if value > 0.0 { "+{figure(value)}" } else { figure(value) }
+}
+
+// Rounds off a long fraction. It goes by significant digits, so a tiny excess isn't shown as 0.
+fn figure(value: F64) -> Text {
+  (digits, exponent) = value.decimal_digits() else return "{value}"
+  dropped = min("{digits.abs()}".size - shown_digits, -exponent)
+  if dropped <= 0 { return "{value}" }
+
+  unit = 10.pow(dropped)
+  kept = digits.sign() * ((digits.abs() + unit / 2) / unit)
+  "{F64.from_decimal(kept, exponent + dropped)}"
+}
