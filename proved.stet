@@ -6,7 +6,9 @@ import ./stats/interleavings { a_swap_keeps_the_interleavings }
 import ./stats/kolmogorov_smirnov as ks
 import ./stats/sample { Sample, count_up_to }
 import ./stats/weighted_gap
-import ./twosample { ShiftCurve, anderson_darling, compare, kolmogorov_smirnov }
+import ./twosample {
+  Budget, ShiftCurve, anderson_darling, check_release, compare, kolmogorov_smirnov,
+}
 
 // The gap between the cumulative curves at x, times both sizes.
 spec fn scaled_gap(before: [F64], after: [F64], x: F64) -> Int {
@@ -120,5 +122,41 @@ pub proof fn one_clear_test_settles_the_verdict(before: [F64], after: [F64], sig
       and 3.0 * found.weighted_gap.probability.value > significance
       and (found.anderson_darling.probability.method == :approximate
         or 3.0 * found.anderson_darling.probability.value > significance)
+  }
+}
+
+// Whatever the ranges are, a verdict never goes against what was measured.
+pub proof fn a_verdict_agrees_with_the_measurements(
+  before: [F64],
+  after: [F64],
+  significance: F64,
+  budgets: [Budget],
+) {
+  claim if check_release(before, after, significance, budgets) returns check {
+    (if check.verdict == :pass {
+      every found in check.assessments { found.excess <= 0.0 }
+    })
+      and (if check.verdict == :fail {
+        any found in check.assessments { found.excess > 0.0 }
+      })
+  }
+}
+
+pub proof fn only_a_move_in_the_limited_direction_is_over(
+  before: [F64],
+  after: [F64],
+  significance: F64,
+  budgets: [Budget],
+) {
+  claim if check_release(before, after, significance, budgets) returns check {
+    every found in check.assessments {
+      if found.outcome == :over {
+        if found.budget.direction == :rise {
+          found.after > found.before
+        } else {
+          found.after < found.before
+        }
+      }
+    }
   }
 }

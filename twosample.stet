@@ -132,6 +132,19 @@ pub fn check_release(
   significance: F64,
   budgets: [Budget],
 ) -> ReleaseCheck fails Problem {
+  claim succeeds
+    == (is_usable(before)
+      and is_usable(after)
+      and 0.0 < significance < 1.0
+      and release.are_usable(budgets, before, after))
+  claim if fails problem {
+    problem.is_in_samples(before, after)
+      or problem.is_in_significance(significance)
+      or release.is_in_budgets(problem, budgets, before, after)
+  }
+
+  claim if succeeds { result.answers(budgets, before, after) }
+
   check_significance(significance)
   release.run(Sample(before, :before), Sample(after, :after), significance, budgets)
 }

@@ -2,7 +2,7 @@
 
 import ./budget { Budget }
 import ./places { likely_pairs }
-import ./sample { Sample }
+import ./sample { Sample, is_percentile }
 import ./shift { ranked, value_at }
 
 // `unclear` means that the range allows for both of the others.
@@ -25,12 +25,25 @@ pub type Assessment {
   pub readonly outcome: Outcome,
 }
   claim @shift == @after - @before and @low <= @excess <= @high
+  claim @allowance >= @budget.amount
+  claim if @excess > 0.0 {
+    if @budget.direction == :rise { @after > @before } else { @after < @before }
+  }
   claim (@shift_percentage is not none) == (@before > 0.0)
   claim (@outcome == :over) == (@low > 0.0 and @high > 0.0)
   claim (@outcome == :within) == (@low <= 0.0 and @high <= 0.0)
 
+pub spec fn Assessment.is_between(self, before: [F64], after: [F64]) -> Bool {
+  is_percentile(@before, before, @budget.percentile)
+    and is_percentile(@after, after, @budget.percentile)
+}
+
 // `log_level` is the log of the chance that the range may miss the true excess.
 pub fn assess(budget: Budget, before: Sample, after: Sample, log_level: F64) -> Assessment {
+  proved require budget.is_valid()
+
+  claim identical(result.budget, budget) and result.is_between(before.values, after.values)
+
   start = value_at(before, budget.percentile)
   end = value_at(after, budget.percentile)
   excess = budget.excess(start, end)

@@ -13,6 +13,24 @@ pub data Budget {
   percentage: F64 = 0.0,
 }
 
+pub spec fn Budget.is_valid(self) -> Bool {
+  0.0 <= @percentile <= 100.0
+    and @amount.is_finite()
+    and @amount >= 0.0
+    and @percentage.is_finite()
+    and @percentage >= 0.0
+    and (@direction == :rise or @percentage <= 100.0)
+}
+
+// A percentage means nothing for values that can be negative.
+pub spec fn Budget.suits(self, values: [F64]) -> Bool {
+  @percentage == 0.0 or every value in values { value >= 0.0 }
+}
+
+pub spec fn Budget.is_usable_on(self, before: [F64], after: [F64]) -> Bool {
+  @is_valid() and @suits(before) and @suits(after)
+}
+
 pub fn Budget.allowance(self, before: F64) -> F64 {
   if @percentage == 0.0 or before <= 0.0 { return @amount }
   max(@amount, percent_of(@percentage, before))

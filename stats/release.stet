@@ -17,18 +17,42 @@ pub type ReleaseCheck {
   claim (@verdict == :fail) == any found in @assessments { found.outcome == :over }
   claim (@verdict == :pass) == every found in @assessments { found.outcome == :within }
 
+// There's an assessment for each budget in turn, at that percentile of these lists.
+pub spec fn ReleaseCheck.answers(self, budgets: [Budget], before: [F64], after: [F64]) -> Bool {
+  @assessments.size == budgets.size and every i, found in @assessments {
+    identical(found.budget, budgets[i]) and found.is_between(before, after)
+  }
+}
+
+pub spec fn are_usable(budgets: [Budget], before: [F64], after: [F64]) -> Bool {
+  budgets.size > 0 and every budget in budgets { budget.is_usable_on(before, after) }
+}
+
+// The problem is that there are no budgets, or else it names one that's really at fault.
+pub spec fn is_in_budgets(
+  problem: Problem,
+  budgets: [Budget],
+  before: [F64],
+  after: [F64],
+) -> Bool {
+  (problem is :no_budgets and budgets.size == 0)
+    or (problem is :bad_budget(index, _)
+      and 0 <= index < budgets.size
+      and not budgets[index].is_usable_on(before, after))
+}
+
 // The verdict, and then a line for each budget, with no newline at the end.
 pub fn ReleaseCheck.report(self) -> Text {
   heading = "Release check: {@verdict}, at a significance level of {@significance}."
   ([heading] + @assessments.map(report_line)).join("\n")
 }
 
-pub fn run(
-  before: Sample,
-  after: Sample,
-  significance: F64,
-  budgets: [Budget],
-) -> ReleaseCheck fails Problem {
+pub fn run(before: Sample, after: Sample, significance: F64, budgets: [Budget]) -> ReleaseCheck
+    fails Problem {
+  claim succeeds == are_usable(budgets, before.values, after.values)
+  claim if fails problem { is_in_budgets(problem, budgets, before.values, after.values) }
+  claim if succeeds { result.answers(budgets, before.values, after.values) }
+
   if budgets.is_empty() { fail :no_budgets }
   for index, budget in budgets {
     if fault_of(budget, before, after) is some(fault) { fail :bad_budget(index, fault) }
@@ -42,6 +66,8 @@ pub fn run(
 }
 
 fn fault_of(budget: Budget, before: Sample, after: Sample) -> BudgetFault? {
+  claim (result is none) == budget.is_usable_on(before.values, after.values)
+
   Budget { percentile, direction, amount, percentage } = budget
   if not (0.0 <= percentile <= 100.0) { return :bad_percentile(percentile) }
   if not amount.is_finite() or amount < 0.0 { return :bad_amount(amount) }

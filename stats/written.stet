@@ -4,6 +4,8 @@
 pub fn percent_of(percentage: F64, value: F64) -> F64 {
   require percentage.is_finite(), value.is_finite(), percentage >= 0.0, value >= 0.0
 
+  claim not result.is_nan()
+
   (a, b) = (written(percentage), written(value))
   "{a.digits * b.digits}e{a.exponent + b.exponent - 2}".to_float() else F64.infinity()
 }
