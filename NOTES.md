@@ -1,7 +1,7 @@
 # Notes
 
 ## Open questions
-None.
+- Must a budget's range be narrower than the band however many percentiles the budgets name? I took it to mean a few, as in the ticket's cases. Each percentile takes a share of the level, so with many of them a range can be wider, as README.md says. With 30 values or fewer, three can be enough for that against `shift_curve` alone. The range isn't cut back to the band, whose coverage isn't guaranteed, since rule 8 comes first.
 
 ## Rules that must always hold
 1. The largest gap between the two curves is an exact fraction, and tied values are stepped over together.
@@ -28,7 +28,7 @@ None.
 - A percentile is the least of the sample's own values that has that percentage at or below it. Nothing is interpolated.
 - The band is for the shift between the sources' true percentiles. So it's endless at 0 and 100, and at any percentile that the samples are too small to locate, however far apart they are.
 - Swapping the samples negates each shift, but needn't mirror the band, so it can change which percentiles moved.
-- A probability below about 1e-308 may come out as 0, and a shift too large for a float is infinite.
+- A probability below about 1e-308 may come out as 0, and a shift, an allowance or an excess too large for a float is infinite.
 - The budgets share the level equally among the distinct percentiles that they name, so another budget at the same percentile widens no range.
 - Using exactly the allowance goes by the numbers as they're written. From 0.3 to 0.4 with an amount of 0.1, or from 3000 to 3123 with 4.1%, the excess is 0, though floats would leave a little over. There's no tolerance beyond that.
 - A budget's range allows for a source having negative values though its sample has none.

@@ -188,3 +188,29 @@ test "a report blames too few values only for an unclear budget with an endless 
   expect outcomes(lowest) == [:unclear] and lowest.assessments[0].high.is_finite()
   expect lowest.report().contains("too few values")
 }
+
+// The ranges here come from a separate program, which ranked every pair of counts.
+test "the README's release check gives what it shows" {
+  before = span(1, 3000)
+  after = before.map(ms => if ms > 2970.0 { 2.0 * ms } else { ms })
+  check = check_release(before, after, 0.05, [
+    Budget { percentile: 50.0, percentage: 10.0 },
+    Budget { percentile: 90.0, percentage: 10.0 },
+    Budget { percentile: 99.5, amount: 5.0, percentage: 10.0 },
+  ])
+
+  expect check.verdict == :fail
+  expect ranges(check).map(((low, high)) => (low.round_to(6), high.round_to(6)))
+    == [(-267.2, -32.9), (-340.6, -199.2), (2659.0, 2712.2)]
+}
+
+test "the tails need about as many values as the README says" {
+  (percentiles, for_99th) = each((1, 400), (3, 500), (10, 630))
+  (percentile, enough) = each((99.0, for_99th), (99.9, 10 * for_99th))
+  budgets = [Budget { percentile, direction: each(:rise, :fall), amount: 1e9 }]
+    + List.filled_by(percentiles - 1, i => Budget { percentile: F64(10 + i) })
+
+  for (size, outcome) in [(enough, Outcome.within), (enough * 95 / 100, Outcome.unclear)] {
+    expect outcomes(check_release(span(1, size), span(1, size), 0.05, budgets))[0] == outcome
+  }
+}
