@@ -1,7 +1,7 @@
 # Notes
 
 ## Open questions
-- Must a budget's range be narrower than the band however many percentiles the budgets name? I took it to mean a few, as in the ticket's cases. Each percentile takes a share of the level, so with many of them a range can be wider, as README.md says. With 30 values or fewer, three can be enough for that against `shift_curve` alone. The range isn't cut back to the band, whose coverage isn't guaranteed, since rule 8 comes first.
+- Should a timed-out request count as taking exactly the timeout in a budget's range too? I took it not to, since rule 8 comes first: the request may have needed any longer time. Otherwise a percentile that timed out in both samples would pass, however much slower it had become. So the range is endless on the side that such a request would have to bound, and a rise can't be within if its percentile after may be a timeout, even where the allowance reaches past the timeout.
 
 ## Rules that must always hold
 1. The largest gap between the two curves is an exact fraction, and tied values are stepped over together.
@@ -15,6 +15,8 @@
 9. A budget is over exactly when its whole range is above zero, and within exactly when it's all at or below zero. The range holds the measured excess.
 10. A release fails if any budget is over, and passes only if all are within.
 11. Reordering the budgets changes no budget's result. Where every percentage is zero, swapping the samples and reversing each direction changes no range and no outcome.
+12. Every timed-out request is counted, and it makes no difference whether it's recorded as the timeout, a larger number or infinity.
+13. If nothing timed out, every figure and outcome is the same as without a timeout.
 
 ## Other rules
 - The least of the three probabilities gives the verdict, after allowing for there being three. Rule 5 comes before sensitivity.
@@ -33,4 +35,7 @@
 - Using exactly the allowance goes by the numbers as they're written. From 0.3 to 0.4 with an amount of 0.1, or from 3000 to 3123 with 4.1%, the excess is 0, though floats would leave a little over. There's no tolerance beyond that.
 - A budget's range allows for a source having negative values though its sample has none.
 - A budget at 0 or 100 is unclear, since no sample bounds its source. The exception is a fall of 100%, which is within wherever the percentile after is known not to be negative.
-- A refused budget is named by its index, from 0. The level is checked first, then the samples, then the budgets in order.
+- A refused budget is named by its index, from 0. A timeout is checked first, then the level, then the samples, then the budgets in order.
+- With many percentiles, a budget's range may be wider than the band. It isn't cut back to it.
+- A timed-out request stays in its sample. It counts as taking the timeout in a percentile, a shift, an allowance and an excess, and as taking at least that in a range.
+- The report of an unclear budget says so if timeouts widened its range. It blames too few values only if the range would be endless anyway.
