@@ -4,6 +4,7 @@ import ./budget { Budget }
 import ./places { likely_pairs }
 import ./sample { Sample, is_percentile }
 import ./shift { ranked, value_at }
+import ./timeout { Timeout }
 
 // `unclear` means that the range allows for both of the others.
 pub type Outcome = over | within | unclear
@@ -38,8 +39,15 @@ pub spec fn Assessment.is_between(self, before: [F64], after: [F64]) -> Bool {
     and is_percentile(@after, after, @budget.percentile)
 }
 
-// `log_level` is the log of the chance that the range may miss the true excess.
-pub fn assess(budget: Budget, before: Sample, after: Sample, log_level: F64) -> Assessment {
+// `log_level` is the log of the chance that the range may miss the true excess. If there's a
+// timeout, the samples are already capped at it.
+pub fn assess(
+  budget: Budget,
+  before: Sample,
+  after: Sample,
+  log_level: F64,
+  timeout: Timeout? = none,
+) -> Assessment {
   proved require budget.is_valid()
 
   claim identical(result.budget, budget) and result.is_between(before.values, after.values)
@@ -47,7 +55,7 @@ pub fn assess(budget: Budget, before: Sample, after: Sample, log_level: F64) -> 
   start = value_at(before, budget.percentile)
   end = value_at(after, budget.percentile)
   excess = budget.excess(start, end)
-  (least, most) = true_excess(budget, before, after, log_level)
+  (least, most) = true_excess(budget, before, after, log_level, timeout)
   low = if least < excess { least } else { excess }
   high = if most > excess { most } else { excess }
 
@@ -66,7 +74,13 @@ pub fn assess(budget: Budget, before: Sample, after: Sample, log_level: F64) -> 
 }
 
 // The least and the most that the excess can be, wherever the true percentiles are likely to lie.
-fn true_excess(budget: Budget, before: Sample, after: Sample, log_level: F64) -> (F64, F64) {
+fn true_excess(
+  budget: Budget,
+  before: Sample,
+  after: Sample,
+  log_level: F64,
+  timeout: Timeout?,
+) -> (F64, F64) {
   // Taken this way round, a fall is the very same calculation as a rise with the samples swapped.
   (lower, higher) = match budget.direction {
     :rise => (before, after)
@@ -75,11 +89,19 @@ fn true_excess(budget: Budget, before: Sample, after: Sample, log_level: F64) ->
 
   var least = F64.infinity(), most = -F64.infinity()
   for row in likely_pairs(budget.percentile, lower.values.size, higher.values.size, log_level) {
-    least = min(least, excess_at(budget, ranked(lower, row.count + 1), ranked(higher, row.least)))
-    most = max(most, excess_at(budget, ranked(lower, row.count), ranked(higher, row.most + 1)))
+    top_of_lower = upper_bound(lower, row.count + 1, timeout)
+    top_of_higher = upper_bound(higher, row.most + 1, timeout)
+    least = min(least, excess_at(budget, top_of_lower, ranked(higher, row.least)))
+    most = max(most, excess_at(budget, ranked(lower, row.count), top_of_higher))
   }
 
   (least, most)
+}
+
+// A request that timed out may have needed any longer time, so it's only a lower bound.
+fn upper_bound(sample: Sample, rank: Int, timeout: Timeout?) -> F64 {
+  value = ranked(sample, rank)
+  if timeout is some(given) and given.is_reached_by(value) { F64.infinity() } else { value }
 }
 
 fn excess_at(budget: Budget, lower: F64, higher: F64) -> F64 {
