@@ -17,11 +17,13 @@ import ./stats/probability as probabilities
 import ./stats/release
 import ./stats/sample { Sample, is_usable }
 import ./stats/shift
+import ./stats/timeout as timeouts { as_counted }
 import ./stats/verdict { combined_probability, decide, deciding_level }
 import ./stats/weighted_gap
 
 pub type AndersonDarling = ad.AndersonDarling
 pub type Assessment = assessment.Assessment
+pub type BadTimeout = timeouts.BadTimeout
 pub type Budget = budget.Budget
 pub type BudgetFault = sample.BudgetFault
 pub type Chance = probabilities.Chance
@@ -38,6 +40,8 @@ pub type ReleaseVerdict = release.ReleaseVerdict
 pub type Shift = shift.Shift
 pub type ShiftCurve = shift.ShiftCurve
 pub type Side = sample.Side
+pub type TimedOut = timeouts.TimedOut
+pub type Timeout = timeouts.Timeout
 pub type Verdict = verdict.Verdict
 pub type WeightedGap = weighted_gap.WeightedGap
 
@@ -125,28 +129,43 @@ pub fn shift_curve(before: [F64], after: [F64], significance: F64) -> ShiftCurve
 }
 
 // Says whether each budget was kept. `significance` is the chance that you accept of any range
-// missing its true excess, and so of a wrong pass or a wrong fail.
+// missing its true excess, and so of a wrong pass or a wrong fail. With a `timeout`, such as
+// `Timeout(2000.0)`, a value at or above it is a request that timed out, even if it's infinite.
 pub fn check_release(
   before: [F64],
   after: [F64],
   significance: F64,
   budgets: [Budget],
+  timeout: Timeout? = none,
 ) -> ReleaseCheck fails Problem {
+  spec counted_before = as_counted(before, timeout)
+  spec counted_after = as_counted(after, timeout)
+
   claim succeeds
-    == (is_usable(before)
-      and is_usable(after)
+    == (is_usable(counted_before)
+      and is_usable(counted_after)
       and 0.0 < significance < 1.0
-      and release.are_usable(budgets, before, after))
+      and release.are_usable(budgets, counted_before, counted_after))
   claim if fails problem {
-    problem.is_in_samples(before, after)
+    problem.is_in_samples(counted_before, counted_after)
       or problem.is_in_significance(significance)
-      or release.is_in_budgets(problem, budgets, before, after)
+      or release.is_in_budgets(problem, budgets, counted_before, counted_after)
   }
 
-  claim if succeeds { result.answers(budgets, before, after) }
+  claim if succeeds { result.answers(budgets, counted_before, counted_after) }
 
   check_significance(significance)
-  release.run(Sample(before, :before), Sample(after, :after), significance, budgets)
+  release.run(
+    capped_sample(before, :before, timeout),
+    capped_sample(after, :after, timeout),
+    significance,
+    budgets,
+    timeout.map(given => given.count_in(before, after)),
+  )
+}
+
+fn capped_sample(values: [F64], side: Side, timeout: Timeout?) -> Sample fails Problem {
+  if timeout is some(given) { Sample(given.cap(values), side) } else { Sample(values, side) }
 }
 
 fn check_significance(significance: F64) fails Problem {

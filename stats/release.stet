@@ -2,14 +2,17 @@
 
 import ./assessment { Assessment, assess }
 import ./budget { Budget }
-import ./report { report_line }
+import ./report { report_line, timeout_line }
 import ./sample { BudgetFault, Problem, Sample }
+import ./timeout { TimedOut }
 
 pub type ReleaseVerdict = fail | pass | undecided
 
 pub type ReleaseCheck {
   pub readonly verdict: ReleaseVerdict,
   pub readonly significance: F64,
+  // This is none unless the check was given a timeout.
+  pub readonly timed_out: TimedOut?,
   // One for each budget, in the caller's order.
   pub readonly assessments: List<Assessment>,
 }
@@ -41,14 +44,21 @@ pub spec fn is_in_budgets(
       and not budgets[index].is_usable_on(before, after))
 }
 
-// The verdict, and then a line for each budget, with no newline at the end.
+// A line for the verdict, one for any timeout and one for each budget, with no newline at the end.
 pub fn ReleaseCheck.report(self) -> Text {
-  heading = "Release check: {@verdict}, at a significance level of {@significance}."
-  ([heading] + @assessments.map(report_line)).join("\n")
+  var lines: List<Text> = ["Release check: {@verdict}, at a significance level of {@significance}."]
+  if @timed_out is some(counts) { lines.push(timeout_line(counts)) }
+  (lines + @assessments.map(report_line)).join("\n")
 }
 
-pub fn run(before: Sample, after: Sample, significance: F64, budgets: [Budget]) -> ReleaseCheck
-    fails Problem {
+// If there's a timeout, the samples are already capped at it.
+pub fn run(
+  before: Sample,
+  after: Sample,
+  significance: F64,
+  budgets: [Budget],
+  timed_out: TimedOut?,
+) -> ReleaseCheck fails Problem {
   claim succeeds == are_usable(budgets, before.values, after.values)
   claim if fails problem { is_in_budgets(problem, budgets, before.values, after.values) }
   claim if succeeds { result.answers(budgets, before.values, after.values) }
@@ -61,8 +71,8 @@ pub fn run(before: Sample, after: Sample, significance: F64, budgets: [Budget]) 
   // Budgets at one percentile go by the same likely ranks. If those hold the true percentiles, none
   // of their ranges misses, so they need only one share of the level between them.
   log_level = significance.ln() - F64(count_percentiles(budgets)).ln()
-  assessments = budgets.map(budget => assess(budget, before, after, log_level))
-  ReleaseCheck { verdict: verdict_of(assessments), significance, assessments }
+  assessments = budgets.map(budget => assess(budget, before, after, log_level, timed_out?.timeout))
+  ReleaseCheck { verdict: verdict_of(assessments), significance, timed_out, assessments }
 }
 
 fn fault_of(budget: Budget, before: Sample, after: Sample) -> BudgetFault? {

@@ -1,9 +1,14 @@
-// Puts a budget's result into words, for a build log.
+// Puts a release check's results into words, for a build log.
 
 import ./assessment { Assessment }
 import ./budget { Budget }
+import ./timeout { TimedOut }
 
 const shown_digits = 6
+
+pub fn timeout_line(counts: TimedOut) -> Text {
+  "Timed out at {counts.timeout.limit}: {counts.before} before and {counts.after} after."
+}
 
 pub fn report_line(found: Assessment) -> Text {
   percentage = if found.shift_percentage is some(share) { ", {signed(share)}%" } else { "" }

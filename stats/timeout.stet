@@ -27,4 +27,22 @@ pub fn Timeout.cap(self, values: [F64]) -> List<F64> {
   values.map(value => if @is_reached_by(value) { @limit } else { value })
 }
 
-pub fn Timeout.count_in(self, values: [F64]) -> Int { values.count(value => @is_reached_by(value)) }
+// How many requests timed out in each sample.
+pub data TimedOut { timeout: Timeout, before: Int, after: Int }
+
+pub fn Timeout.count_in(self, before: [F64], after: [F64]) -> TimedOut {
+  TimedOut {
+    timeout: self,
+    before: before.count(value => @is_reached_by(value)),
+    after: after.count(value => @is_reached_by(value)),
+  }
+}
+
+// A caller's list as a release check takes it.
+pub spec fn as_counted(values: [F64], timeout: Timeout?) -> [F64] {
+  if timeout is some(given) {
+    values.map(value => if value >= given.limit { given.limit } else { value })
+  } else {
+    values
+  }
+}

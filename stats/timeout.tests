@@ -12,10 +12,10 @@ test "a value times out at the limit, and not just below it" {
   just_below = 10.0.nextafter(0.0)
   values = [endless, 3.0, 10.0, just_below, 11.0, -endless]
   expect Timeout(10.0).cap(values) == [10.0, 3.0, 10.0, just_below, 10.0, -endless]
-  expect Timeout(10.0).count_in(values) == 3
+  expect Timeout(10.0).count_in(values, [10.0]) is TimedOut { before: 3, after: 1, .. }
 }
 
 test "a NaN isn't taken for a timeout" {
   expect Timeout(10.0).cap([F64.nan()])[0].is_nan()
-  expect Timeout(10.0).count_in([F64.nan()]) == 0
+  expect Timeout(10.0).count_in([F64.nan()], []).before == 0
 }

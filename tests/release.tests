@@ -3,17 +3,19 @@
 import twosample { Assessment, Budget, BudgetFault, Outcome, Problem, ReleaseCheck, check_release }
 
 // Each whole number once.
-fn span(first: Int, last: Int) -> List<F64> {
+pub fn span(first: Int, last: Int) -> List<F64> {
   List.filled_by(last - first + 1, i => F64(first + i))
 }
 
-fn outcomes(check: ReleaseCheck) -> List<Outcome> { check.assessments.map(found => found.outcome) }
+pub fn outcomes(check: ReleaseCheck) -> List<Outcome> {
+  check.assessments.map(found => found.outcome)
+}
 
 fn ranges(check: ReleaseCheck) -> List<(F64, F64)> {
   check.assessments.map(found => (found.low, found.high))
 }
 
-fn figures(found: Assessment) -> (F64, F64, F64, F64) {
+pub fn figures(found: Assessment) -> (F64, F64, F64, F64) {
   (found.before, found.after, found.allowance, found.excess)
 }
 

@@ -1,0 +1,108 @@
+// The worked cases of `check_release` with a timeout, as a caller sees them.
+
+import twosample { BadTimeout, Budget, Problem, ReleaseCheck, Timeout, check_release }
+import ./release { figures, outcomes, span }
+
+const endless = F64.infinity()
+const median_by_a_fifth: List<Budget> = [Budget { percentile: 50.0, percentage: 20.0 }]
+
+fn counts(check: ReleaseCheck) -> (Int, Int)? {
+  check.timed_out.map(found => (found.before, found.after))
+}
+
+// Checks 1 to 1000 against the same with these values added.
+fn with_more_after(more: [F64], timeout: Timeout?) -> ReleaseCheck {
+  check_release(span(1, 1000), span(1, 1000) + more, 0.05, median_by_a_fifth, timeout)
+}
+
+test "timed-out requests stay in their sample, and can fail a release" {
+  check = with_more_after(List.filled(500, endless), Timeout(2000.0))
+  expect counts(check) == (0, 500) and check.timed_out?.timeout == Timeout(2000.0)
+  expect figures(check.assessments[0]) == (500.0, 750.0, 100.0, 150.0)
+  expect outcomes(check) == [:over] and check.verdict == :fail
+
+  lines = check.report().lines()
+  expect lines.size == 3 and lines[2].starts_with("over: percentile 50")
+  expect lines[0] == "Release check: fail, at a significance level of 0.05."
+  expect lines[1] == "Timed out at 2000: 0 before and 500 after."
+}
+
+test "the timeout and a larger number are the same as infinity" {
+  infinite = with_more_after(List.filled(500, endless), Timeout(2000.0))
+  finite = with_more_after(List.filled(250, 2000.0) + List.filled(250, 2500.0), Timeout(2000.0))
+  expect finite == infinite and finite.report() == infinite.report()
+}
+
+test "if nothing timed out, only the counts are added" {
+  (check, plain) = (with_more_after([], Timeout(2000.0)), with_more_after([], none))
+  expect counts(check) == (0, 0) and counts(plain) is none
+  expect check.assessments[0].excess == -100.0 and check.verdict == :pass
+  expect check.assessments == plain.assessments
+
+  lines = plain.report().lines()
+  expect check.report().lines() == [lines[0], "Timed out at 2000: 0 before and 0 after.", lines[1]]
+}
+
+test "timed-out requests before count toward a fall" {
+  budgets = [Budget { percentile: 50.0, direction: :fall, amount: 100.0 }]
+  before = span(1, 1000) + List.filled(500, endless)
+  check = check_release(before, span(1, 1000), 0.05, budgets, Timeout(2000.0))
+  expect counts(check) == (500, 0)
+  expect figures(check.assessments[0]) == (750.0, 500.0, 100.0, 150.0)
+  expect outcomes(check) == [:over]
+}
+
+test "timeouts well beyond the budgets' percentiles don't stop a pass" {
+  budgets = [50.0, 90.0].map(percentile => Budget { percentile, amount: 100.0 })
+  check = check_release(span(1, 1000), span(1, 1000), 0.05, budgets, Timeout(990.0))
+  expect counts(check) == (11, 11)
+  expect check.assessments.map(found => found.excess) == [-100.0, -100.0]
+  expect check.verdict == :pass
+}
+
+test "a percentile that falls on a timed-out request is given as the timeout" {
+  budgets = [Budget { percentile: 100.0 }]
+  check = check_release(span(1, 1000), span(1, 999) + [endless], 0.05, budgets, Timeout(2000.0))
+  slowest = check.assessments[0]
+  expect (slowest.before, slowest.after, slowest.shift) == (1000.0, 2000.0, 1000.0)
+  expect outcomes(check) == [:unclear]
+}
+
+test "infinity needs a timeout, which must be finite and above zero" {
+  expect with_more_after(List.filled(500, endless), none) fails :not_finite(:after, 1000)
+  expect Timeout(each(0.0, -1.0, F64.nan(), endless)) fails BadTimeout { .. }
+}
+
+test "a timeout lifts no other refusal" {
+  timeout = Timeout(2000.0)
+  bad = each(F64.nan(), -endless)
+  expect with_more_after(List.filled(499, endless) + [bad], timeout) fails :not_finite(:after, 1499)
+
+  budgets = median_by_a_fifth
+  expect check_release([endless, bad], [1.0], 0.05, budgets, timeout) fails :not_finite(:before, 1)
+  expect check_release([1.0], [], 0.05, budgets, timeout) fails :empty(:after)
+  expect check_release([1.0], [1.0], 1.0, budgets, timeout) fails :bad_significance(_)
+  expect check_release([1.0], [1.0], 0.05, [], timeout) fails :no_budgets
+  expect check_release([-1.0], [endless], 0.05, budgets, timeout) fails :bad_budget(0, _)
+}
+
+test "a release in which every request timed out doesn't pass, even if the last one's did too" {
+  (before, after) = (List.filled(1000, each(1999.0, 2000.0)), List.filled(1000, endless))
+  check = check_release(before, after, 0.05, median_by_a_fifth, Timeout(2000.0))
+  expect check.assessments[0].excess < 0.0 and check.verdict == :undecided
+}
+
+// This is a caller from before there were timeouts. It stops compiling if the call can fail in any
+// other way.
+fn exit_code(budgets: [Budget]) -> Int {
+  _ = check_release([1.0], [1.0], 0.05, budgets) catch problem {
+    return match problem {
+      :empty(_) | :not_finite(_, _) | :bad_significance(_) | :bad_percentile(_) => 1
+      :no_budgets | :bad_budget(_, _) => 2
+    }
+  }
+
+  0
+}
+
+expect exit_code([]) == 2 and exit_code(median_by_a_fifth) == 0
