@@ -20,10 +20,14 @@ pub type Assessment {
   pub readonly allowance: F64,
   // How far the percentile went in the limited direction, less the allowance.
   pub readonly excess: F64,
-  // The range for the true excess. An end is infinite where the samples are too small to bound it.
+  // The range for the true excess. An end is infinite where the samples don't bound it.
   pub readonly low: F64,
   pub readonly high: F64,
   pub readonly outcome: Outcome,
+  // The range would be endless even if every request had finished.
+  pub readonly has_too_few_values: Bool,
+  // The range is wider for not knowing how long the timed-out requests needed.
+  pub readonly has_too_many_timeouts: Bool,
 }
   claim @shift == @after - @before and @low <= @excess <= @high
   claim @allowance >= @budget.amount
@@ -55,9 +59,12 @@ pub fn assess(
   start = value_at(before, budget.percentile)
   end = value_at(after, budget.percentile)
   excess = budget.excess(start, end)
-  (least, most) = true_excess(budget, before, after, log_level, timeout)
-  low = if least < excess { least } else { excess }
-  high = if most > excess { most } else { excess }
+  at_face_value = holding(excess, true_excess(budget, before, after, log_level, none))
+  (low, high) = if timeout is none {
+    at_face_value
+  } else {
+    holding(excess, true_excess(budget, before, after, log_level, timeout))
+  }
 
   Assessment {
     budget,
@@ -70,7 +77,15 @@ pub fn assess(
     low,
     high,
     outcome: if low > 0.0 { :over } else if high <= 0.0 { :within } else { :unclear },
+    has_too_few_values: not at_face_value.0.is_finite() or not at_face_value.1.is_finite(),
+    has_too_many_timeouts: low < at_face_value.0 or high > at_face_value.1,
   }
+}
+
+// Stretches the range as far as it takes to hold the measured excess.
+fn holding(excess: F64, range: (F64, F64)) -> (F64, F64) {
+  (least, most) = range
+  (if least < excess { least } else { excess }, if most > excess { most } else { excess })
 }
 
 // The least and the most that the excess can be, wherever the true percentiles are likely to lie.

@@ -12,8 +12,7 @@ pub fn timeout_line(counts: TimedOut) -> Text {
 
 pub fn report_line(found: Assessment) -> Text {
   percentage = if found.shift_percentage is some(share) { ", {signed(share)}%" } else { "" }
-  is_endless = not found.low.is_finite() or not found.high.is_finite()
-  sentences: List<Text> = [
+  var sentences: List<Text> = [
     "{found.outcome}: percentile {found.budget.percentile} {limit_of(found.budget)}.",
     "It went from {figure(found.before)} to {figure(found.after)}",
     "({signed(found.shift)}{percentage}).",
@@ -21,12 +20,12 @@ pub fn report_line(found: Assessment) -> Text {
     "(the true excess is from {figure(found.low)} to {figure(found.high)}).",
   ]
 
-  line = sentences.join(" ")
-  if found.outcome == :unclear and is_endless {
-    line + " There are too few values to tell."
-  } else {
-    line
+  if found.outcome == :unclear {
+    if found.has_too_few_values { sentences.push("There are too few values to tell.") }
+    if found.has_too_many_timeouts { sentences.push("Too many requests timed out to tell.") }
   }
+
+  sentences.join(" ")
 }
 
 fn limit_of(budget: Budget) -> Text {

@@ -92,6 +92,29 @@ test "a release in which every request timed out doesn't pass, even if the last 
   expect check.assessments[0].excess < 0.0 and check.verdict == :undecided
 }
 
+// Whether the report blames too few values, and whether it blames the timeouts.
+fn blame(before: [F64], after: [F64], percentile: F64, limit: F64) -> (Bool, Bool) {
+  report = check_release(before, after, 0.05, [Budget { percentile }], Timeout(limit)).report()
+  (
+    report.contains("There are too few values to tell."),
+    report.contains("Too many requests timed out to tell."),
+  )
+}
+
+test "a report blames the timeouts only for an unclear budget whose range they widened" {
+  values = span(1, 1000)
+  expect blame(values, values, 90.0, 800.0) == (false, true)
+
+  // Here the percentile itself finished, but the top of its range didn't.
+  expect blame(values, values, 90.0, 905.0) == (false, true)
+  expect blame(values, values, 90.0, 990.0) == (false, false)
+  expect blame(values, span(1, 999) + [endless], 100.0, 2000.0) == (true, false)
+  expect blame(span(1, 100), values, 99.0, 900.0) == (true, true)
+
+  // This one is over, so there's nothing to explain.
+  expect blame(values, span(5001, 6000), 90.0, 2000.0) == (false, false)
+}
+
 // This is a caller from before there were timeouts. It stops compiling if the call can fail in any
 // other way.
 fn exit_code(budgets: [Budget]) -> Int {
