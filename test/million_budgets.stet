@@ -1,7 +1,8 @@
-// Checks a million values against a million, with ten budgets. Exits with 1 if slow or wrong.
+// Checks a million values against a million, with ten budgets, and then again with a timeout. Exits
+// with 1 if slow or wrong.
 
 import random
-import twosample { Budget }
+import twosample { Budget, Timeout }
 
 fn response_times(edit rng: random.Rng, typical: F64) -> List<F64> {
   List.filled_by(1_000_000, _ => typical * (0.3 * rng.normal()).exp())
@@ -23,5 +24,18 @@ fn main() -> u8 {
   Console.print("{check.report()}\nThat took {took}")
 
   kept = check.assessments.count(found => found.outcome == :within)
-  if kept == 9 and check.assessments[9].outcome == :over and took < 5s { 0 } else { 1 }
+  if kept != 9 or check.assessments[9].outcome != :over or took >= 5s { return 1 }
+
+  // A few in a thousand take 240 or more, which hides only the 99.9th percentile.
+  recorded = after.map(ms => if ms >= 240.0 { F64.infinity() } else { ms })
+  restart = Clock.monotonic()
+  capped = twosample.check_release(before, recorded, 0.05, budgets, Timeout(240.0))
+  took_capped = Clock.monotonic() - restart
+  Console.print("{capped.report()}\nThat took {took_capped}")
+
+  is_right = capped.timed_out?.after == after.count(ms => ms >= 240.0)
+    and capped.assessments[..8] == check.assessments[..8]
+    and capped.assessments[8].outcome == :unclear
+    and capped.assessments[9] == check.assessments[9]
+  if is_right and took_capped < 5s { 0 } else { 1 }
 }

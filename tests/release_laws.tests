@@ -1,7 +1,7 @@
 // What `check_release` promises for any samples and budgets.
 
 import random
-import twosample { Budget, Outcome, ReleaseCheck, check_release, shift_curve }
+import twosample { Budget, Outcome, ReleaseCheck, Timeout, check_release, shift_curve }
 
 type ModestSize = Int where 1 <= it <= 120
 
@@ -65,8 +65,73 @@ test "a swap with each direction reversed changes nothing" (
     direction: if budget.direction == :rise { :fall } else { :rise },
   })
 
-  expect ranges(check_release(after, before, 0.05, reversed))
-    == ranges(check_release(before, after, 0.05, budgets))
+  timeout = each(none, some(any_timeout(edit rng, before + after)))
+  expect ranges(check_release(after, before, 0.05, reversed, timeout))
+    == ranges(check_release(before, after, 0.05, budgets, timeout))
+}
+
+// It's often one of the values, and may be above them all.
+fn any_timeout(edit rng: random.Rng, values: [F64]) -> Timeout {
+  Timeout(max(values[rng.below(values.size)], 0.1) * if rng.chance(0.7) { 1.0 } else { 2.0 })
+}
+
+fn recorded_anyhow(edit rng: random.Rng, values: [F64], limit: F64) -> List<F64> {
+  records = [limit, limit + 0.1, F64.max_value(), F64.infinity()]
+  values.map(value => if value < limit { value } else { records[rng.below(records.size)] })
+}
+
+test "every timeout is counted, however it's recorded" (
+  seed: Int,
+  size: ModestSize,
+  other: ModestSize,
+) {
+  var rng = random.new(seed)
+  (before, after) = (any_sample(edit rng, size), any_sample(edit rng, other))
+  (budgets, timeout) = (any_budgets(edit rng), any_timeout(edit rng, before + after))
+  check = check_release(before, after, 0.05, budgets, timeout)
+  expect check.timed_out?.before == size - before.count(value => value < timeout.limit)
+  expect check.timed_out?.after == other - after.count(value => value < timeout.limit)
+
+  other_before = recorded_anyhow(edit rng, before, timeout.limit)
+  other_after = recorded_anyhow(edit rng, after, timeout.limit)
+  again = check_release(other_before, other_after, 0.05, budgets, timeout)
+  expect again == check and again.report() == check.report()
+}
+
+test "a timeout that nothing reaches changes no result" (
+  seed: Int,
+  size: ModestSize,
+  other: ModestSize,
+) {
+  var rng = random.new(seed)
+  (before, after) = (any_sample(edit rng, size), any_sample(edit rng, other))
+  budgets = any_budgets(edit rng)
+  slowest = (before + after).max() else panic("the samples aren't empty")
+  check = check_release(before, after, 0.05, budgets, Timeout(slowest.nextafter(F64.infinity())))
+  plain = check_release(before, after, 0.05, budgets)
+  expect check.assessments == plain.assessments and check.verdict == plain.verdict
+}
+
+// The samples here are what the requests would have taken, if they'd been left to finish.
+test "a timeout can hide an outcome, but never makes one up" (
+  seed: Int,
+  size: ModestSize,
+  other: ModestSize,
+) {
+  var rng = random.new(seed)
+  (before, after) = (any_sample(edit rng, size), any_sample(edit rng, other))
+  (budgets, timeout) = (any_budgets(edit rng), any_timeout(edit rng, before + after))
+  level = each(0.05, 0.9)
+  check = check_release(before, after, level, budgets, timeout)
+  finished = check_release(before, after, level, budgets)
+  expect check.verdict == :undecided or check.verdict == finished.verdict
+  for i, found in check.assessments {
+    whole = finished.assessments[i]
+    expect found.outcome == :unclear or found.outcome == whole.outcome
+
+    // Each excess is rounded on its own, even where a fall of 100% makes two of them equal.
+    expect found.low <= whole.low + 1e-9 and whole.high - 1e-9 <= found.high
+  }
 }
 
 test "only a budget at another percentile widens a range" {
@@ -138,6 +203,24 @@ test "the ranges all hold their true excesses, as often as the level says" {
     before = List.filled_by(size, _ => first.value_at(rng.float()))
     after = List.filled_by(other, _ => second.value_at(rng.float()))
     missed += Int(misses(check_release(before, after, level, mixed_budgets), first, second))
+  }
+
+  expect F64(missed) <= level * F64(trials)
+}
+
+test "the ranges hold the true excesses of sources that go on past the timeout" {
+  set_time_limit(120s)
+  (first, second) =
+    (each(Source.even, :long_tailed, :cliff), each(Source.even, :long_tailed, :cliff))
+  timeout = Timeout(first.value_at(each(0.3, 0.5, 0.85)))
+  (trials, level) = (200, 0.2)
+  var rng = random.new(1), missed = 0
+  for _ in 0..trials {
+    before = List.filled_by(200, _ => first.value_at(rng.float()))
+    after = List.filled_by(60, _ => second.value_at(rng.float()))
+    missed += Int(
+      misses(check_release(before, after, level, mixed_budgets, timeout), first, second)
+    )
   }
 
   expect F64(missed) <= level * F64(trials)
