@@ -5,9 +5,10 @@ import ./stats/curves { Curves, a_swap_mirrors }
 import ./stats/interleavings { a_swap_keeps_the_interleavings }
 import ./stats/kolmogorov_smirnov as ks
 import ./stats/sample { Sample, count_up_to }
+import ./stats/timeout { as_counted }
 import ./stats/weighted_gap
 import ./twosample {
-  Budget, ShiftCurve, anderson_darling, check_release, compare, kolmogorov_smirnov,
+  Budget, ShiftCurve, Timeout, anderson_darling, check_release, compare, kolmogorov_smirnov,
 }
 
 // The gap between the cumulative curves at x, times both sizes.
@@ -131,8 +132,9 @@ pub proof fn a_verdict_agrees_with_the_measurements(
   after: [F64],
   significance: F64,
   budgets: [Budget],
+  timeout: Timeout?,
 ) {
-  claim if check_release(before, after, significance, budgets) returns check {
+  claim if check_release(before, after, significance, budgets, timeout) returns check {
     (if check.verdict == :pass {
       every found in check.assessments { found.excess <= 0.0 }
     })
@@ -147,8 +149,9 @@ pub proof fn only_a_move_in_the_limited_direction_is_over(
   after: [F64],
   significance: F64,
   budgets: [Budget],
+  timeout: Timeout?,
 ) {
-  claim if check_release(before, after, significance, budgets) returns check {
+  claim if check_release(before, after, significance, budgets, timeout) returns check {
     every found in check.assessments {
       if found.outcome == :over {
         if found.budget.direction == :rise {
@@ -159,4 +162,61 @@ pub proof fn only_a_move_in_the_limited_direction_is_over(
       }
     }
   }
+}
+
+// The lists differ only in what they record for requests that timed out.
+spec fn are_the_same_requests(values: [F64], others: [F64], limit: F64) -> Bool {
+  values.size == others.size and every i, value in values {
+    identical(value, others[i]) or (value >= limit and others[i] >= limit)
+  }
+}
+
+pub proof fn how_a_timeout_is_recorded_makes_no_difference(
+  before: [F64],
+  after: [F64],
+  other_before: [F64],
+  other_after: [F64],
+  significance: F64,
+  budgets: [Budget],
+  timeout: Timeout,
+) {
+  require are_the_same_requests(before, other_before, timeout.limit)
+  require are_the_same_requests(after, other_after, timeout.limit)
+
+  claim if check_release(before, after, significance, budgets, timeout) returns a {
+    check_release(other_before, other_after, significance, budgets, timeout) returns b
+      and identical(a, b)
+  }
+
+  the_same_requests_are_counted_alike(before, other_before, timeout)
+  the_same_requests_are_counted_alike(after, other_after, timeout)
+}
+
+proof fn the_same_requests_are_counted_alike(values: [F64], others: [F64], timeout: Timeout) {
+  require are_the_same_requests(values, others, timeout.limit)
+
+  claim identical(as_counted(values, timeout), as_counted(others, timeout))
+  claim values.count(value => value >= timeout.limit)
+    == others.count(value => value >= timeout.limit)
+}
+
+pub proof fn a_timeout_that_nothing_reaches_changes_nothing(
+  before: [F64],
+  after: [F64],
+  significance: F64,
+  budgets: [Budget],
+  timeout: Timeout,
+) {
+  require every value in before { value < timeout.limit }
+  require every value in after { value < timeout.limit }
+
+  claim if check_release(before, after, significance, budgets) returns plain
+      and check_release(before, after, significance, budgets, timeout) returns check {
+    check.verdict == plain.verdict and identical(check.assessments, plain.assessments)
+  }
+
+  prove identical(as_counted(before, timeout), before)
+    and identical(as_counted(after, timeout), after)
+  prove before.count(value => value >= timeout.limit) == 0
+  prove after.count(value => value >= timeout.limit) == 0
 }

@@ -153,18 +153,28 @@ pub fn check_release(
   }
 
   claim if succeeds { result.answers(budgets, counted_before, counted_after) }
+  claim if succeeds { (result.timed_out is none) == (timeout is none) }
+  claim if succeeds and timeout is some(given) and result.timed_out is some(counts) {
+    counts.timeout == given
+      and counts.before == before.count(value => value >= given.limit)
+      and counts.after == after.count(value => value >= given.limit)
+  }
 
   check_significance(significance)
-  release.run(
-    capped_sample(before, :before, timeout),
-    capped_sample(after, :after, timeout),
-    significance,
-    budgets,
-    timeout.map(given => given.count_in(before, after)),
-  )
+  sorted_before = capped_sample(before, :before, timeout)
+  sorted_after = capped_sample(after, :after, timeout)
+  timed_out = timeout.map(given => given.count_in(before, after))
+  check = release.run(sorted_before, sorted_after, significance, budgets, timed_out)
+  prove every found in check.assessments {
+    found.is_between(sorted_before.values, sorted_after.values)
+  }
+
+  check
 }
 
 fn capped_sample(values: [F64], side: Side, timeout: Timeout?) -> Sample fails Problem {
+  claim if succeeds { result.has_percentiles_of(as_counted(values, timeout)) }
+
   if timeout is some(given) { Sample(given.cap(values), side) } else { Sample(values, side) }
 }
 

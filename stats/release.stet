@@ -4,7 +4,7 @@ import ./assessment { Assessment, assess }
 import ./budget { Budget }
 import ./report { report_line, timeout_line }
 import ./sample { BudgetFault, Problem, Sample }
-import ./timeout { TimedOut }
+import ./timeout { TimedOut, Timeout }
 
 pub type ReleaseVerdict = fail | pass | undecided
 
@@ -62,17 +62,42 @@ pub fn run(
   claim succeeds == are_usable(budgets, before.values, after.values)
   claim if fails problem { is_in_budgets(problem, budgets, before.values, after.values) }
   claim if succeeds { result.answers(budgets, before.values, after.values) }
+  claim if succeeds { identical(result.timed_out, timed_out) }
+  claim if succeeds {
+    identical(
+      result.assessments,
+      assess_all(budgets, before, after, significance, reached_timeout(timed_out)),
+    )
+  }
 
   if budgets.is_empty() { fail :no_budgets }
   for index, budget in budgets {
     if fault_of(budget, before, after) is some(fault) { fail :bad_budget(index, fault) }
   }
 
+  assessments = assess_all(budgets, before, after, significance, reached_timeout(timed_out))
+  ReleaseCheck { verdict: verdict_of(assessments), significance, timed_out, assessments }
+}
+
+// A timeout that nothing reached has no say in the ranges.
+fn reached_timeout(timed_out: TimedOut?) -> Timeout? {
+  counts = try timed_out
+  if counts.before > 0 or counts.after > 0 { counts.timeout } else { none }
+}
+
+fn assess_all(
+  budgets: [Budget],
+  before: Sample,
+  after: Sample,
+  significance: F64,
+  timeout: Timeout?,
+) -> List<Assessment> {
+  proved require every budget in budgets { budget.is_valid() }
+
   // Budgets at one percentile go by the same likely ranks. If those hold the true percentiles, none
   // of their ranges misses, so they need only one share of the level between them.
   log_level = significance.ln() - F64(count_percentiles(budgets)).ln()
-  assessments = budgets.map(budget => assess(budget, before, after, log_level, timed_out?.timeout))
-  ReleaseCheck { verdict: verdict_of(assessments), significance, timed_out, assessments }
+  budgets.map(budget => assess(budget, before, after, log_level, timeout))
 }
 
 fn fault_of(budget: Budget, before: Sample, after: Sample) -> BudgetFault? {
