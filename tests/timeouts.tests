@@ -129,3 +129,13 @@ fn exit_code(budgets: [Budget]) -> Int {
 }
 
 expect exit_code([]) == 2 and exit_code(median_by_a_fifth) == 0
+
+test "the README's check with a timeout gives what it shows" {
+  budgets = median_by_a_fifth + [Budget { percentile: 90.0, amount: 50.0 }]
+  after = span(1, 1000) + List.filled(500, endless)
+  check = check_release(span(1, 1000), after, 0.05, budgets, timeout: Timeout(2000.0))
+  expect outcomes(check) == [:over, :over]
+  expect figures(check.assessments[1]) == (900.0, 2000.0, 50.0, 1050.0)
+  expect check.assessments.map(found => (found.low.round_to(6), found.high.round_to(6)))
+    == [(75.4, 224.4), (1025.0, endless)]
+}
