@@ -92,27 +92,72 @@ test "a release in which every request timed out doesn't pass, even if the last 
   expect check.assessments[0].excess < 0.0 and check.verdict == :undecided
 }
 
-// Whether the report blames too few values, and whether it blames the timeouts.
-fn blame(before: [F64], after: [F64], percentile: F64, limit: F64) -> (Bool, Bool) {
-  report = check_release(before, after, 0.05, [Budget { percentile }], Timeout(limit)).report()
-  (
-    report.contains("There are too few values to tell."),
-    report.contains("Too many requests timed out to tell."),
-  )
+pub const too_few = "There are too few values to tell."
+pub const too_many = "Too many requests timed out to tell."
+pub const no_use = "A longer timeout wouldn't settle it."
+
+// What the report says after each budget's figures.
+pub fn reasons(check: ReleaseCheck) -> List<Text> {
+  check.report().lines().last_items(check.assessments.size).map(line => {
+    (_, rest) = line.cut_last(')')
+    Text((rest else panic("a budget's line has its range")).trim_prefix(".").trim())
+  })
 }
 
-test "a report blames the timeouts only for an unclear budget whose range they widened" {
+fn hung(count: Size) -> List<F64> { List.filled(count, endless) }
+
+// The range, and whether the budget is marked as having too few values and too many timeouts.
+fn marks(check: ReleaseCheck) -> (F64, F64, Bool, Bool) {
+  found = check.assessments[0]
+  (found.low, found.high, found.has_too_few_values, found.has_too_many_timeouts)
+}
+
+test "timeouts aren't blamed if the budget is unclear whatever those requests needed" {
+  budgets = [Budget { percentile: 99.0 }]
+  check = check_release(span(1, 995) + hung(5), span(1, 1000), 0.05, budgets, Timeout(2000.0))
+  expect outcomes(check) == [:unclear] and reasons(check) == [no_use]
+  expect marks(check) == (-endless, 12.0, false, false)
+}
+
+test "one timeout is blamed if the budget would be within had it only just timed out" {
+  budgets = [Budget { percentile: 99.0, amount: 1000.0 }]
+  check = check_release(span(1, 400), span(1, 399) + hung(1), 0.05, budgets, Timeout(500.0))
+  expect outcomes(check) == [:unclear] and reasons(check) == [too_many]
+  expect marks(check) == (-1008.0, endless, false, true)
+  expect check_release(span(1, 400), span(1, 399) + [500.0], 0.05, budgets).verdict == :pass
+}
+
+test "timeouts are blamed if longer times would be over, though the range is endless anyway" {
+  budgets = [Budget { percentile: 99.0, amount: 500.0 }]
+  check = check_release(span(1, 1000), hung(100), 0.05, budgets, Timeout(1001.0))
+  expect outcomes(check) == [:unclear] and reasons(check) == ["{too_few} {too_many}"]
+  expect marks(check) == (-496.0, endless, true, true)
+  expect check_release(span(1, 1000), List.filled(100, 2000.0), 0.05, budgets).verdict == :fail
+}
+
+test "a budget that's over isn't marked as having too many timeouts" {
+  budgets = [50.0, 85.0, 99.0].map(percentile => Budget { percentile, percentage: 20.0 })
+  check = check_release(span(1, 1000), span(1, 910) + hung(90), 0.05, budgets, Timeout(2000.0))
+  expect outcomes(check) == [:within, :within, :over] and reasons(check) == ["", "", ""]
+  expect check.assessments.all(found => not found.has_too_many_timeouts)
+}
+
+fn blame(before: [F64], after: [F64], percentile: F64, limit: F64) -> Text {
+  reasons(check_release(before, after, 0.05, [Budget { percentile }], Timeout(limit)))[0]
+}
+
+test "a report speaks of timeouts only for an unclear budget that they bear on" {
   values = span(1, 1000)
-  expect blame(values, values, 90.0, 800.0) == (false, true)
+  expect blame(values, values, 90.0, 800.0) == too_many
 
   // Here the percentile itself finished, but the top of its range didn't.
-  expect blame(values, values, 90.0, 905.0) == (false, true)
-  expect blame(values, values, 90.0, 990.0) == (false, false)
-  expect blame(values, span(1, 999) + [endless], 100.0, 2000.0) == (true, false)
-  expect blame(span(1, 100), values, 99.0, 900.0) == (true, true)
+  expect blame(values, values, 90.0, 905.0) == no_use
+  expect blame(values, values, 90.0, 990.0) == ""
+  expect blame(values, span(1, 999) + [endless], 100.0, 2000.0) == too_few
+  expect blame(span(1, 100), values, 99.0, 900.0) == "{too_few} {no_use}"
 
   // This one is over, so there's nothing to explain.
-  expect blame(values, span(5001, 6000), 90.0, 2000.0) == (false, false)
+  expect blame(values, span(5001, 6000), 90.0, 2000.0) == ""
 }
 
 // This is a caller from before there were timeouts. It stops compiling if the call can fail in any
