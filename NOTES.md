@@ -1,7 +1,7 @@
 # Notes
 
 ## Open questions
-- Should a timed-out request count as taking exactly the timeout in a budget's range too? I took it not to, since rule 8 comes first: the request may have needed any longer time. Otherwise a percentile that timed out in both samples would pass, however much slower it had become. So the range is endless on the side that such a request would have to bound, and a rise can't be within if its percentile after may be a timeout, even where the allowance reaches past the timeout.
+None.
 
 ## Rules that must always hold
 1. The largest gap between the two curves is an exact fraction, and tied values are stepped over together.
@@ -17,6 +17,7 @@
 11. Reordering the budgets changes no budget's result. Where every percentage is zero, swapping the samples and reversing each direction changes no range and no outcome.
 12. Every timed-out request is counted, and it makes no difference whether it's recorded as the timeout, a larger number or infinity.
 13. If nothing timed out, every figure and outcome is the same as without a timeout.
+14. The report blames timeouts exactly when knowing how long those requests needed could have settled the budget: it's unclear, and some times for them, each at or above the timeout, would have made it over or within. The result marks too many timeouts exactly then.
 
 ## Other rules
 - The least of the three probabilities gives the verdict, after allowing for there being three. Rule 5 comes before sensitivity.
@@ -38,4 +39,4 @@
 - A refused budget is named by its index, from 0. A timeout is checked first, then the level, then the samples, then the budgets in order.
 - With many percentiles, a budget's range may be wider than the band. It isn't cut back to it.
 - A timed-out request stays in its sample. It counts as taking the timeout in a percentile, a shift, an allowance and an excess, and as taking at least that in a range.
-- The report of an unclear budget says so if timeouts widened its range. It blames too few values only if the range would be endless anyway.
+- Timeouts have widened a range if it's wider than it would be had those requests taken just the timeout. They can be to blame without that, where the range is endless anyway.

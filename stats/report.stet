@@ -22,7 +22,11 @@ pub fn report_line(found: Assessment) -> Text {
 
   if found.outcome == :unclear {
     if found.has_too_few_values { sentences.push("There are too few values to tell.") }
-    if found.has_too_many_timeouts { sentences.push("Too many requests timed out to tell.") }
+    if found.has_too_many_timeouts {
+      sentences.push("Too many requests timed out to tell.")
+    } else if found.is_widened_by_timeouts {
+      sentences.push("A longer timeout wouldn't settle it.")
+    }
   }
 
   sentences.join(" ")
