@@ -135,6 +135,12 @@ test "timeouts are blamed if longer times would be over, though the range is end
   expect check_release(span(1, 1000), List.filled(100, 2000.0), 0.05, budgets).verdict == :fail
 }
 
+test "no time for a request bounds a percentile that's beyond its sample, whatever the allowance" {
+  budgets = [Budget { percentile: 99.0, amount: F64.max_value() }]
+  check = check_release(span(1, 1000), span(1, 99) + hung(1), 0.05, budgets, Timeout(2000.0))
+  expect outcomes(check) == [:unclear] and reasons(check) == [too_few]
+}
+
 test "a budget that's over isn't marked as having too many timeouts" {
   budgets = [50.0, 85.0, 99.0].map(percentile => Budget { percentile, percentage: 20.0 })
   check = check_release(span(1, 1000), span(1, 910) + hung(90), 0.05, budgets, Timeout(2000.0))
