@@ -1,4 +1,6 @@
-import ./helpers { SmallSample, curves_of, floats, height, plain_probability, ramp }
+import math
+import random
+import ./helpers { SmallSample, binomial, curves_of, floats, height, plain_probability, ramp }
 import ./probability { Method }
 
 test "the gap is in lowest terms, and is placed where it's first reached" {
@@ -71,4 +73,70 @@ test "a sample of 100 is counted exactly, however large the other is" {
   expect found.probability.value.is_near(0.020972361734919127, 1e-11)
   expect found.probability.method == :exact
   expect run(curves_of(small + [1.0], large)).probability.method == :approximate
+}
+
+// A pool with one huge tie. `rare` has how many of each other value the samples got, in order, and
+// the first `below` of those values lie below the tie.
+data RarePool { sizes: Counts, rare: List<Counts>, below: Int }
+
+fn RarePool.curves(self) -> Curves {
+  var runs = copy @rare, seen = Counts { before: 0, after: 0 }, steps = List<Counts>()
+  outside = Counts { before: runs.sum(each => each.before), after: runs.sum(each => each.after) }
+  runs.insert(@below, @sizes.minus(outside))
+  for tied in runs {
+    seen = Counts { before: seen.before + tied.before, after: seen.after + tied.after }
+    steps.push(seen)
+  }
+
+  Curves { sizes: @sizes, values: ramp(steps.size), steps }
+}
+
+fn RarePool.largest_lead(self) -> Int {
+  @curves().steps.map(step => lead(@sizes, step).abs()).max() else panic("there's always the tie")
+}
+
+// The chance that the rare values are dealt like this. The tie takes whatever room is left.
+fn RarePool.chance(self) -> F64 {
+  var chance = 1.0, room = @sizes
+  for run in @rare {
+    chance *= F64(binomial(run.total(), run.before))
+    for i in 0..run.before { chance *= F64(room.before - i) / F64(room.total() - i) }
+    for i in 0..run.after {
+      chance *= F64(room.after - i) / F64(room.total() - run.before - i)
+    }
+
+    room = room.minus(run)
+  }
+
+  chance
+}
+
+fn RarePool.all_deals(self) -> List<RarePool> {
+  var deals: List<List<Counts>> = [[]]
+  for run in @rare {
+    deals = deals.flat_map(deal => List.filled_by(run.total() + 1, before => {
+      deal + [Counts { before, after: run.total() - before }]
+    }))
+  }
+
+  deals.map(rare => RarePool { sizes: @sizes, rare, below: @below })
+}
+
+test "around a huge tie, the probability is what listing every deal of the rest gives" (seed: Int) {
+  set_time_limit(120s)
+  var rng = random.new(seed)
+  (size, other) = each((10_001, 10_001), (101, 2_000_000), (300_000, 20_000))
+  rare = List.filled_by(rng.between(0, 4), _ => {
+    tied = rng.between(1, 8)
+    before = rng.between(0, tied)
+    Counts { before, after: tied - before }
+  })
+
+  sizes = Counts { before: size + rng.below(3), after: other + rng.below(3) }
+  pool = RarePool { sizes, rare, below: rng.between(0, rare.size) }
+  observed = pool.largest_lead()
+  as_extreme = pool.all_deals().filter(deal => deal.largest_lead() >= observed)
+  found = run(pool.curves()).probability
+  expect (found.value / math.sum_of(as_extreme, deal => deal.chance())).is_near(1.0, 1e-12)
+  expect found.method == :exact
 }
