@@ -310,6 +310,14 @@ test "Kolmogorov-Smirnov sees rare values on both sides of a tie, alone and in a
   expect compared.kolmogorov_smirnov == found and compared.verdict == :different
 }
 
+test "past its limit Kolmogorov-Smirnov misses the README's rare errors, and `compare` doesn't" {
+  set_time_limit(120s)
+  found = compare(errors_among(1_000_000, 2400), errors_among(1_000_000, 2800), 0.05)
+  expect found.kolmogorov_smirnov.probability.value > 0.99
+  expect found.kolmogorov_smirnov.probability.method == :approximate
+  expect found.verdict == :different and found.anderson_darling.probability.value < 1e-6
+}
+
 test "30 and 30 with no ties have a known approximate probability" {
   found = summed_probability(ramp(30, 1.0), ramp(30, 7.5))
   expect found.value.is_near(0.010382, 0.0000005) and found.method == :approximate

@@ -3,6 +3,7 @@
 
 import ./curves { Counts, Curves }
 import ./probability { Probability }
+import ./runs { Run }
 
 // Up to this many interleavings, rounding errors stay below one interleaving's share.
 const max_snapped_count = 1 << 32
@@ -31,10 +32,16 @@ fn smaller_first(sizes: Counts) -> Counts {
 }
 
 // Returns the share of the interleavings that are extreme at one stop or more. At each stop, the
-// counts that aren't extreme have to be next to each other.
-pub fn Interleavings.share_reaching(self, is_extreme: pure fn(Counts) -> Bool) -> Probability {
+// counts that aren't extreme have to be next to each other. One of the runs can be dealt
+// `at_once`, which changes only the rounding. The time taken then goes by the values outside it.
+pub fn Interleavings.share_reaching(
+  self,
+  is_extreme: pure fn(Counts) -> Bool,
+  at_once: Run? = none,
+) -> Probability {
   var deal = Deal(@sizes), reached = 0.0
   for stop in @stops {
+    if at_once is some(run) and run.dealt == deal.dealt { deal.advance_over(run) }
     for _ in deal.dealt..stop { deal.advance() }
     reached += deal.remove_extremes(is_extreme)
     if deal.low > deal.high { return @exact(1.0) }
@@ -85,6 +92,20 @@ fn Deal.advance(edit self) {
 
   @dealt += 1
   @low = max(@low, @dealt - @sizes.after)
+}
+
+// Deals the whole of the run that comes next.
+fn Deal.advance_over(edit self, run: Run) {
+  var shares = List.filled(@shares.size, 0.0)
+  for before in @low..=@high {
+    (least, _) = run.outcomes(before, @sizes)
+    for i, chance in run.chances(before, @sizes) { shares[least + i] += @shares[before] * chance }
+  }
+
+  @shares = shares
+  @dealt += run.tied
+  @low = run.outcomes(@low, @sizes).0
+  @high = run.outcomes(@high, @sizes).1
 }
 
 // Returns the share that was removed.

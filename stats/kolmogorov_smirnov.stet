@@ -5,12 +5,17 @@ import ./curves { Counts, Curves, lead }
 import ./fraction { Fraction }
 import ./interleavings { Interleavings, a_swap_keeps_the_interleavings }
 import ./probability { Probability }
+import ./runs { Run, longest_run }
 
 // The exact count takes time in proportion to the product of the sizes, at worst.
 const max_exact_product = 10_000 * 10_000
 
 // The approximation is poor if either sample is this small, however large the other is.
 const always_exact_size = 100
+
+// It's also poor if nearly all the values tie. With that tie dealt at once, the exact count takes
+// time in proportion to the square of the number outside it.
+const max_outside_tie = 5000
 
 pub data KolmogorovSmirnov {
   // The largest vertical gap between the two cumulative curves.
@@ -43,14 +48,24 @@ fn widest_step(curves: Curves) -> Int {
 fn probability_of(interleavings: Interleavings, largest_lead: Int) -> Probability {
   Counts { before, after } = interleavings.sizes
   if before * after <= max_exact_product or min(before, after) <= always_exact_size {
-    exact_probability(interleavings, largest_lead)
+    return exact_probability(interleavings, largest_lead)
+  }
+
+  tie = longest_run(interleavings)
+  if before + after - tie.tied <= max_outside_tie {
+    exact_probability(interleavings, largest_lead, at_once: tie)
   } else {
     approximate_probability(interleavings.sizes, largest_lead)
   }
 }
 
-fn exact_probability(interleavings: Interleavings, largest_lead: Int) -> Probability {
-  interleavings.share_reaching(seen => lead(interleavings.sizes, seen).abs() >= largest_lead)
+fn exact_probability(
+  interleavings: Interleavings,
+  largest_lead: Int,
+  at_once: Run? = none,
+) -> Probability {
+  sizes = interleavings.sizes
+  interleavings.share_reaching(seen => lead(sizes, seen).abs() >= largest_lead, at_once)
 }
 
 // This ignores ties, which can only make the true probability smaller.

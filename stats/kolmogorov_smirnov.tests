@@ -2,6 +2,7 @@ import math
 import random
 import ./helpers { SmallSample, binomial, curves_of, floats, height, plain_probability, ramp }
 import ./probability { Method }
+import ./runs { run_from_front }
 
 test "the gap is in lowest terms, and is placed where it's first reached" {
   found = run(curves_of([1.0, 2.0, 5.0, 6.0], [3.0, 4.0, 7.0, 8.0]))
@@ -139,4 +140,44 @@ test "around a huge tie, the probability is what listing every deal of the rest 
   found = run(pool.curves()).probability
   expect (found.value / math.sum_of(as_extreme, deal => deal.chance())).is_near(1.0, 1e-12)
   expect found.method == :exact
+}
+
+test "dealing any one run at once gives the same share" (a: SmallSample, b: SmallSample) {
+  interleavings = Interleavings(curves_of(floats(a), floats(b)))
+  for index in 0..interleavings.stops.size {
+    for largest_lead in 0..=a.size * b.size {
+      expect exact_probability(interleavings, largest_lead, run_from_front(interleavings, index))
+        == exact_probability(interleavings, largest_lead)
+    }
+  }
+}
+
+test "so it does with hundreds of values outside the tie, far into the tail" (seed: Int) {
+  set_time_limit(120s)
+  var rng = random.new(seed)
+  rare = List.filled_by(rng.between(1, 200), _ => Counts { before: rng.below(2), after: 1 })
+  sizes = Counts { before: rng.between(201, 1000), after: rng.between(201, 3000) }
+  pool = RarePool { sizes, rare, below: rng.between(0, rare.size) }
+  interleavings = Interleavings(pool.curves())
+  largest_lead = pool.largest_lead()
+  at_once = exact_probability(interleavings, largest_lead, longest_run(interleavings))
+  expect (at_once.value / exact_probability(interleavings, largest_lead).value).is_near(1.0, 1e-12)
+}
+
+// These shares were worked out in whole numbers.
+test "5,000 values outside the tie are counted exactly, and 5,001 aren't" {
+  set_time_limit(120s)
+  (fewer, more) = (Counts { before: 230, after: 270 }, Counts { before: 270, after: 230 })
+  (rare, below, share) = each(
+    (List.filled(1, Counts { before: 2400, after: 2600 }), 0, 0.004830365570095229),
+    (List.filled(1, Counts { before: 1300, after: 3700 }), 1, 1.5792519361791136e-263),
+    (List.filled(5, fewer) + List.filled(5, more), 5, 0.00014134818885347413),
+  )
+
+  pool = RarePool { sizes: Counts { before: 1_000_000, after: 1_000_000 }, rare, below }
+  found = run(pool.curves()).probability
+  expect found.method == :exact and (found.value / share).is_near(1.0, 1e-11)
+
+  beyond = RarePool { ..pool, rare: rare + [Counts { before: 1, after: 0 }] }
+  expect run(beyond.curves()).probability.method == :approximate
 }

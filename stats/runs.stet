@@ -1,5 +1,6 @@
 // Shares out one run of tied values between the two samples.
 
+import math
 import ./curves { Counts }
 import ./interleavings { Interleavings }
 
@@ -16,9 +17,45 @@ pub fn run_from_back(interleavings: Interleavings, index: Int) -> Run {
   Run { dealt, tied: run_from_front(interleavings, index).tied }
 }
 
+pub fn longest_run(interleavings: Interleavings) -> Run {
+  var longest = run_from_front(interleavings, 0)
+  for index in 1..interleavings.stops.size {
+    run = run_from_front(interleavings, index)
+    if run.tied > longest.tied { longest = run }
+  }
+
+  longest
+}
+
 // The least and the most that `before` can grow to in this run, without overfilling either sample.
 pub fn Run.outcomes(self, before: Int, sizes: Counts) -> (Int, Int) {
   (max(before, @dealt + @tied - sizes.after), min(before + @tied, sizes.before))
+}
+
+// The chance of each of those outcomes, from the least to the most. Going outward from the
+// likeliest by the ratios of neighbors can't overflow, and keeps the digits that the logs of huge
+// factorials would lose.
+pub fn Run.chances(self, before: Int, sizes: Counts) -> List<F64> {
+  (least, most) = @outcomes(before, sizes)
+  room = sizes.minus(Counts { before, after: @dealt - before })
+  likeliest = before + (@tied + 1) * (room.before + 1) / (room.total() + 2)
+  var weights = List.filled(most - least + 1, 1.0)
+  for outcome in likeliest..most {
+    weights[outcome + 1 - least] = weights[outcome - least] * @odds_of_more(outcome - before, room)
+  }
+
+  for outcome in reverse least..likeliest {
+    weights[outcome - least] = weights[outcome + 1 - least] / @odds_of_more(outcome - before, room)
+  }
+
+  total = math.sum(weights)
+  weights.map(weight => weight / total)
+}
+
+// The chance that `before` takes one more than this many of the run, over that of just this many.
+fn Run.odds_of_more(self, taken: Int, room: Counts) -> F64 {
+  left = @tied - taken
+  F64(left) * F64(room.before - taken) / (F64(taken + 1) * F64(room.after - left + 1))
 }
 
 // How many partial deals there are with each value of `before`.
