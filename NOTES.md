@@ -8,10 +8,10 @@ None.
 2. Swapping the samples changes no probability, and doesn't change the verdict.
 3. A percentile is reported as moved only when its whole band lies on one side of zero.
 4. A probability that's called exact is the share of all interleavings that are at least as extreme as mine.
-5. If nothing changed, I get a false alarm no more often than my significance level allows, however many percentiles I look at. That's guaranteed where the probabilities are exact. Where one is approximate it's measured, and README.md gives the worst. Beside a large tie, `anderson_darling` alone may report as little as four fifths of a true share from 0.000001 to 0.1, and no less. `compare` has no such allowance.
+5. If my values are independent and nothing changed, I get a false alarm no more often than my significance level allows, however many percentiles I look at. That's guaranteed where the probabilities are exact. Where one is approximate it's measured, and README.md gives the worst. Beside a large tie, `anderson_darling` alone may report as little as four fifths of a true share from 0.000001 to 0.1, and no less. `compare` has no such allowance.
 6. I'm never told both that a percentile moved and that no difference was found.
 7. Input that has no answer is refused, and no value is silently dropped.
-8. The chance that any budget's range misses its true excess is at most my level, however many budgets I give, for any sources and at any sizes. So a wrong pass or a wrong fail is at least that rare.
+8. If my values are independent, the chance that any budget's range misses its true excess is at most my level, however many budgets I give, whatever the sources and sizes. So a wrong pass or a wrong fail is at least that rare. Requests in a row seldom are independent, and then neither this nor rule 5 is promised.
 9. A budget is over exactly when its whole range is above zero, and within exactly when it's all at or below zero. The range holds the measured excess.
 10. A release fails if any budget is over, and passes only if all are within.
 11. Reordering the budgets changes no budget's result. Where every percentage is zero, swapping the samples and reversing each direction changes no range and no outcome.

@@ -2,7 +2,8 @@
 // release to limits on a few percentiles, with `check_release`.
 //
 // The samples may be in any order, have different sizes and hold ties. Their values are taken to be
-// independent measurements.
+// independent measurements, and the significance level holds only if they are. Requests in a row
+// seldom are, so give one figure from each of many separate runs.
 
 pub module
 
@@ -56,7 +57,7 @@ pub data Comparison {
 }
 
 // Compares two samples. `significance`, such as 0.05, is the chance of a false alarm that you
-// accept, for the verdict and all the percentiles together.
+// accept, for the verdict and all the percentiles together. It holds only for independent values.
 pub fn compare(before: [F64], after: [F64], significance: F64) -> Comparison fails Problem {
   claim succeeds == (is_usable(before) and is_usable(after) and 0.0 < significance < 1.0)
   claim if fails problem {
@@ -129,8 +130,9 @@ pub fn shift_curve(before: [F64], after: [F64], significance: F64) -> ShiftCurve
 }
 
 // Says whether each budget was kept. `significance` is the chance that you accept of any range
-// missing its true excess, and so of a wrong pass or a wrong fail. With a `timeout`, such as
-// `Timeout(2000.0)`, a value at or above it is a request that timed out, even if it's infinite.
+// missing its true excess, and so of a wrong pass or a wrong fail. It holds only for independent
+// values. With a `timeout`, such as `Timeout(2000.0)`, a value at or above it is a request that
+// timed out, even if it's infinite.
 pub fn check_release(
   before: [F64],
   after: [F64],

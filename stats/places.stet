@@ -1,9 +1,9 @@
 // Where two sources' true percentiles could lie among their samples' values.
 //
 // If k of a sample's values fall below the true percentile, it lies from the kth value to the next.
-// Whatever the source, k is binomial. With ties, suppose that they're broken at random, which
-// leaves both of those true. So a set of pairs of counts has an exact chance of holding the true
-// pair, and nothing here depends on the values.
+// For independent values from any source, k is binomial. With ties, suppose that they're broken at
+// random, which leaves both of those true. So a set of pairs of counts has an exact chance of
+// holding the true pair, and nothing here depends on the values.
 
 import ./search { turning_point }
 import ./shift { plausible_counts }
