@@ -15,7 +15,7 @@ None.
 9. A budget is over exactly when its whole range is above zero, and within exactly when it's all at or below zero. The range holds the measured excess.
 10. A release fails if any budget is over, and passes only if all are within.
 11. Reordering the budgets changes no budget's result. Where every percentage is zero, swapping the samples and reversing each direction changes no range and no outcome.
-12. Every timed-out request is counted, and it makes no difference whether it's recorded as the timeout, a larger number or infinity.
+12. Every timed-out request is counted, and it makes no difference whether it's recorded as the timeout, a larger number or infinity. One that's recorded under the timeout, by however little, counts as having finished.
 13. If nothing timed out, every figure and outcome is the same as without a timeout.
 14. The report blames timeouts exactly when knowing how long those requests needed could have settled the budget: it's unclear, and some times for them, each at or above the timeout, would have made it over or within. The result marks too many timeouts exactly then.
 

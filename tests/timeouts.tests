@@ -148,6 +148,17 @@ test "a budget that's over isn't marked as having too many timeouts" {
   expect check.assessments.all(found => not found.has_too_many_timeouts)
 }
 
+test "a clock that reads just under the timeout hides timeouts, unless the check's is lower" {
+  before = span(1, 980) + List.filled(20, 1999.9)
+  after = span(1, 600) + List.filled(400, 1999.9)
+  budgets = [Budget { percentile: 99.5, percentage: 10.0 }]
+  hidden = check_release(before, after, 0.05, budgets, Timeout(2000.0))
+  expect counts(hidden) == (0, 0) and hidden.verdict == :pass
+
+  seen = check_release(before, after, 0.05, budgets, Timeout(1990.0))
+  expect counts(seen) == (20, 400) and seen.verdict == :undecided and reasons(seen) == [too_many]
+}
+
 fn blame(before: [F64], after: [F64], percentile: F64, limit: F64) -> Text {
   reasons(check_release(before, after, 0.05, [Budget { percentile }], Timeout(limit)))[0]
 }
