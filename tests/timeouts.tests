@@ -141,11 +141,32 @@ test "no time for a request bounds a percentile that's beyond its sample, whatev
   expect outcomes(check) == [:unclear] and reasons(check) == [too_few]
 }
 
+// 1 to 1000, of which the slowest then hang, against budgets of 20%.
+fn with_hung(hung_before: Size, hung_after: Size, percentiles: [F64]) -> ReleaseCheck {
+  before = span(1, 1000 - hung_before) + hung(hung_before)
+  after = span(1, 1000 - hung_after) + hung(hung_after)
+  budgets = percentiles.map(percentile => Budget { percentile, percentage: 20.0 })
+  check_release(before, after, 0.05, budgets, Timeout(2000.0))
+}
+
 test "a budget that's over isn't marked as having too many timeouts" {
-  budgets = [50.0, 85.0, 99.0].map(percentile => Budget { percentile, percentage: 20.0 })
-  check = check_release(span(1, 1000), span(1, 910) + hung(90), 0.05, budgets, Timeout(2000.0))
+  check = with_hung(0, 90, [50.0, 85.0, 99.0])
   expect outcomes(check) == [:within, :within, :over] and reasons(check) == ["", "", ""]
   expect check.assessments.all(found => not found.has_too_many_timeouts)
+}
+
+test "9% of requests timing out pass, unless there's a budget further out" {
+  passed = with_hung(0, 90, [50.0, 85.0])
+  expect passed.verdict == :pass and reasons(passed) == ["", ""]
+  expect passed.assessments.all(found => not found.has_too_many_timeouts)
+
+  guarded = with_hung(0, 90, [50.0, 85.0, 99.0])
+  expect guarded.verdict == :fail and guarded.assessments[2].excess == 812.0
+  expect with_hung(0, 11, [50.0, 85.0, 99.0]).verdict != :pass
+}
+
+test "a percentile that timed out in both samples is undecided, however many more time out" {
+  expect with_hung(20, each(20, 400, 1000), [99.0]).verdict == :undecided
 }
 
 test "a clock that reads just under the timeout hides timeouts, unless the check's is lower" {
