@@ -362,3 +362,27 @@ test "the shares from drawing deals agree with exact probabilities" {
     expect deal.error < 0.1 * deal.share
   }
 }
+
+test "`at` can show a move between the points that `moved` lists" {
+  before = ramp(3000, 1.0)
+  found = compare(before, before.map(ms => if ms > 2970.0 { 2.0 * ms } else { ms }), 0.05)
+  expect found.verdict == :different and found.shift_curve.moved().is_empty()
+
+  point = found.shift_curve.at(99.75)
+  expect (point.shift, point.low, point.high) == (2993.0, 2951.0, F64.infinity())
+  expect point.movement == :up
+}
+
+test "a swap negates each shift, but needn't mirror the band" {
+  (few, many) = (ramp(10, 901.0), ramp(1000, 1.0))
+  (forward, backward) = (compare(few, many, 0.05), compare(many, few, 0.05))
+  expect forward.probability == backward.probability
+  expect forward.shift_curve.moved().map(point => (point.percentile, point.movement))
+    == ramp(7, 44.0).map(percentile => (percentile, Movement.down))
+  expect backward.shift_curve.moved().map(point => (point.percentile, point.movement))
+    == ramp(43, 44.0).map(percentile => (percentile, Movement.up))
+
+  (down, up) = (forward.shift_curve.at(50.0), backward.shift_curve.at(50.0))
+  expect (down.shift, down.low, down.high) == (-405.0, -820.0, -41.0)
+  expect (up.shift, up.low, up.high) == (405.0, 345.0, 465.0)
+}

@@ -216,3 +216,41 @@ test "the tails need about as many values as the README says" {
     expect outcomes(check_release(span(1, size), span(1, size), 0.05, budgets))[0] == outcome
   }
 }
+
+test "of several faults in a release check, the first is named" {
+  expect check_release([], [F64.nan()], 1.0, []) fails :bad_significance(_)
+  expect check_release([], [F64.nan()], 0.05, []) fails :empty(:before)
+  expect check_release([1.0], [F64.nan()], 0.05, []) fails :not_finite(:after, 0)
+  expect check_release([1.0], [2.0], 0.05, []) fails :no_budgets
+}
+
+test "of several faults in one budget, the first is named" {
+  cases: List<(Budget, BudgetFault)> = [
+    (Budget { percentile: 101.0, amount: -1.0, percentage: -1.0 }, :bad_percentile(101.0)),
+    (Budget { percentile: 50.0, amount: -1.0, percentage: -1.0 }, :bad_amount(-1.0)),
+    (Budget { percentile: 50.0, direction: :fall, percentage: 101.0 }, :fall_over_100(101.0)),
+    (Budget { percentile: 50.0, direction: :fall, percentage: 100.0 }, :negative_value(:before)),
+  ]
+
+  for (budget, fault) in cases {
+    problem = Problem.bad_budget(0, fault)
+    expect check_release([-1.0], [-2.0], 0.05, [budget]) fails problem
+  }
+}
+
+test "a report gives a fall as a negative shift, with an excess in the limited direction" {
+  budgets = [Budget { percentile: 10.0, direction: :fall, percentage: 10.0 }]
+  expect check_release(span(1001, 2000), span(701, 1700), 0.05, budgets).report().lines()[1]
+    == "over: percentile 10 may fall by 10%. It went from 1100 to 800 (-300, -27.2727%). "
+      + "Less the allowance of 110, that's an excess of 190 "
+      + "(the true excess is from 158.2 to 221.5)."
+}
+
+test "a report gives no percentage for a shift from a negative value" {
+  budgets = [Budget { percentile: 50.0, amount: 160.0 }]
+  check = check_release(span(-1000, -1), span(-900, 99), 0.05, budgets)
+  expect check.verdict == :pass
+  expect check.report().lines()[1]
+    == "within: percentile 50 may rise by 160. It went from -501 to -401 (+100). "
+      + "Less the allowance of 160, that's an excess of -60 (the true excess is from -115 to -5)."
+}

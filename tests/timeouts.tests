@@ -222,3 +222,28 @@ test "the README's check with a timeout gives what it shows" {
   expect check.assessments.map(found => (found.low.round_to(6), found.high.round_to(6)))
     == [(75.4, 224.4), (1025.0, endless)]
 }
+
+test "timeouts after widen only the ranges that reach them, and settled budgets need no reason" {
+  budgets = [
+    Budget { percentile: 90.0, direction: :fall },
+    Budget { percentile: 90.0 },
+    Budget { percentile: 25.0, percentage: 50.0 },
+  ]
+
+  check = check_release(span(1, 1000), span(1, 500) + hung(500), 0.05, budgets, Timeout(2000.0))
+  expect outcomes(check) == [:within, :over, :within] and check.verdict == :fail
+  expect check.assessments.map(found => (found.low, found.high, found.is_widened_by_timeouts))
+    == [(-endless, -1075.0, true), (1075.0, endless, true), (-193.5, -57.5, false)]
+  expect not check.assessments.any(found => found.has_too_few_values or found.has_too_many_timeouts)
+  expect reasons(check) == ["", "", ""]
+}
+
+test "timeouts before widen the range of a fall, unless it may be a fall of 100%" {
+  budgets =
+    [100.0, 10.0].map(percentage => Budget { percentile: 90.0, direction: :fall, percentage })
+  check = check_release(span(1, 500) + hung(500), span(1, 1000), 0.05, budgets, Timeout(2000.0))
+  expect outcomes(check) == [:within, :over]
+  expect check.assessments.map(found => (found.low, found.excess, found.high))
+    == [(-923.0, -900.0, -876.0), (877.0, 900.0, endless)]
+  expect check.assessments.map(found => found.is_widened_by_timeouts) == [false, true]
+}
