@@ -1,9 +1,9 @@
 // Holds two samples to one budget.
 
 import ./budget { Budget }
+import ./percentiles { ranked, value_at }
 import ./places { Row, likely_pairs }
 import ./sample { Sample, is_percentile }
-import ./shift { ranked, value_at }
 import ./timeout { Timeout }
 
 // `unclear` means that the range allows for both of the others.

@@ -5,9 +5,8 @@
 // random, which leaves both of those true. So a set of pairs of counts has an exact chance of
 // holding the true pair, and nothing here depends on the values.
 
+import ./likelihood { misfit, plausible_counts }
 import ./search { turning_point }
-import ./shift { plausible_counts }
-import ./weighted_gap { misfit }
 
 // A count is ignored if its misfit is this much more than the level calls for. By Chernoff's bound,
 // such counts use under 1e-12 of the level in all.

@@ -1,11 +1,11 @@
 // How far each percentile moved, with a band that holds for all percentiles at once.
 
-part proofs/shift
-
 import ./curves { Counts, lead }
-import ./sample { Problem, Sample, count_splits, count_up_to, is_percentile, reaches }
+import ./likelihood { misfit, plausible_counts }
+import ./percentiles { rank_of, ranked, value_at }
+import ./sample { Problem, Sample, is_percentile }
 import ./search { first_where }
-import ./weighted_gap { critical_misfit, critical_value, log_ratio, misfit }
+import ./weighted_gap { critical_misfit, critical_value, log_ratio }
 
 // `unclear` means that the band touches zero. It doesn't mean that the percentile stayed put.
 pub type Movement = up | down | unclear
@@ -175,38 +175,4 @@ fn ShiftCurve.cover_true_percentile(self, edit band: Band, percentile: F64) {
     high = ranked(@after, highest) - ranked(@before, count)
     band.cover(Band { low, high })
   }
-}
-
-// How many of a sample's values could be below the true percentile, with less than this misfit. The
-// range leaves out its end.
-pub fn plausible_counts(percentile: F64, size: Size, allowance: F64) -> (Int, Int) {
-  height = percentile / 100.0
-  middle = rank_of(percentile, size)
-  first = first_where(0, middle, count => misfit(count, size, height) < allowance)
-  end = first_where(middle, size + 1, count => misfit(count, size, height) >= allowance)
-  (first, end)
-}
-
-pub fn value_at(sample: Sample, percentile: F64) -> F64 {
-  claim result.is_finite() and is_percentile(result, sample.values, percentile)
-
-  rank = rank_of(percentile, sample.values.size)
-  proof the_first_rank_to_reach_is_the_percentile(sample, rank, percentile)
-  sample.values[rank - 1]
-}
-
-// The least rank, from 1, that has this percentage of the values at or below it. Multiplying the
-// percentile by the size instead could round to just past a whole number, and pick the next rank.
-fn rank_of(percentile: F64, size: Size) -> Int {
-  claim if size > 0 { 1 <= result <= size and reaches(result, size, percentile) }
-  claim if result > 1 { not reaches(result - 1, size, percentile) }
-
-  first_where(1, size, rank => 100.0 * F64(rank) / F64(size) >= percentile)
-}
-
-// Nothing bounds what lies beyond either end of a sample.
-pub fn ranked(sample: Sample, rank: Int) -> F64 {
-  if rank == 0 { return -F64.infinity() }
-  if rank == sample.values.size + 1 { return F64.infinity() }
-  sample.values[rank - 1]
 }

@@ -5,17 +5,6 @@ fn curve_of(before: [F64], after: [F64], significance: F64 = 0.05) -> ShiftCurve
   curve_between(Sample(before, :before), Sample(after, :after), significance)
 }
 
-test rank_of {
-  0.0, 10      => 1
-  50.0, 10     => 5
-  50.1, 10     => 6
-  100.0, 10    => 10
-  7.0, 100     => 7
-  99.9, 1000   => 999
-  0.07, 10_000 => 7
-  99.0, 1      => 1
-}
-
 test "a percentile outside 0 to 100 is refused" {
   expect curve_of([1.0], [2.0]).at(each(-0.1, 100.1, F64.nan())) fails :bad_percentile(_)
 }

@@ -6,6 +6,7 @@ part proofs/weighted_gap
 import math { pi }
 import ./curves { Counts, Curves }
 import ./interleavings { Interleavings, a_swap_keeps_the_interleavings }
+import ./likelihood { misfit }
 import ./probability { Probability }
 import ./search { turning_point }
 
@@ -55,20 +56,6 @@ fn ratios_of(curves: Curves) -> List<F64> {
 pub fn log_ratio(sizes: Counts, seen: Counts) -> F64 {
   height = F64(seen.total()) / F64(sizes.total())
   misfit(seen.before, sizes.before, height) + misfit(seen.after, sizes.after, height)
-}
-
-// The log likelihood ratio against a curve's true height being this one, if `count` of a sample's
-// values are at or below that point.
-pub fn misfit(count: Int, size: Int, height: F64) -> F64 {
-  observed = F64(count) / F64(size)
-  below = if count == 0 { 0.0 } else { F64(count) * (observed / height).ln() }
-  above = if count == size {
-    0.0
-  } else {
-    F64(size - count) * ((1.0 - observed) / (1.0 - height)).ln()
-  }
-
-  below + above
 }
 
 fn probability_of(interleavings: Interleavings, statistic: F64) -> Probability {

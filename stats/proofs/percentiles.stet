@@ -1,6 +1,6 @@
 // Picking by rank from a sorted sample gives the percentile, even if values tie.
 
-part of shift
+part of percentiles
 
 proof fn the_first_rank_to_reach_is_the_percentile(sample: Sample, rank: Int, percentile: F64) {
   require 1 <= rank <= sample.values.size, reaches(rank, sample.values.size, percentile)
