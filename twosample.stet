@@ -15,6 +15,7 @@ import ./stats/fraction
 import ./stats/interleavings { Interleavings }
 import ./stats/kolmogorov_smirnov as ks
 import ./stats/probability as probabilities
+import ./stats/problem as problems
 import ./stats/release
 import ./stats/sample { Sample, is_usable }
 import ./stats/shift
@@ -26,7 +27,7 @@ pub type AndersonDarling = ad.AndersonDarling
 pub type Assessment = assessment.Assessment
 pub type BadTimeout = timeouts.BadTimeout
 pub type Budget = budget.Budget
-pub type BudgetFault = sample.BudgetFault
+pub type BudgetFault = problems.BudgetFault
 pub type Chance = probabilities.Chance
 pub type Direction = budget.Direction
 pub type Fraction = fraction.Fraction
@@ -35,12 +36,12 @@ pub type Method = probabilities.Method
 pub type Movement = shift.Movement
 pub type Outcome = assessment.Outcome
 pub type Probability = probabilities.Probability
-pub type Problem = sample.Problem
+pub type Problem = problems.Problem
 pub type ReleaseCheck = release.ReleaseCheck
 pub type ReleaseVerdict = release.ReleaseVerdict
 pub type Shift = shift.Shift
 pub type ShiftCurve = shift.ShiftCurve
-pub type Side = sample.Side
+pub type Side = problems.Side
 pub type TimedOut = timeouts.TimedOut
 pub type Timeout = timeouts.Timeout
 pub type Verdict = verdict.Verdict

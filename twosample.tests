@@ -78,11 +78,6 @@ test "every call names the sample that it refuses" {
   }
 }
 
-expect "{Problem.bad_significance(5.0)}"
-  == "the significance level 5 isn't strictly between 0 and 1"
-
-expect "{Problem.bad_percentile(101.0)}" == "the percentile 101 isn't from 0 to 100"
-
 test "a sample doesn't differ from itself" {
   values = ramp(each(1, 2, 60), 5.0, each(0.0, 1.0))
   found = compare(values, values, each(5e-324, 0.05, 1.0 - 1e-16))

@@ -1,5 +1,7 @@
-// A limit on how far one percentile may go, and how far a move exceeds it.
+// A limit on how far one percentile may go: which ones can be used, and how far a move exceeds one.
 
+import ./problem { BudgetFault }
+import ./sample { Sample }
 import ./written { adds_up, percent_of }
 
 pub type Direction = rise | fall
@@ -29,6 +31,20 @@ pub spec fn Budget.suits(self, values: [F64]) -> Bool {
 
 pub spec fn Budget.is_usable_on(self, before: [F64], after: [F64]) -> Bool {
   @is_valid() and @suits(before) and @suits(after)
+}
+
+// The first thing that keeps the budget from being used on these samples.
+pub fn fault_of(budget: Budget, before: Sample, after: Sample) -> BudgetFault? {
+  claim (result is none) == budget.is_usable_on(before.values, after.values)
+
+  Budget { percentile, direction, amount, percentage } = budget
+  if not (0.0 <= percentile <= 100.0) { return :bad_percentile(percentile) }
+  if not amount.is_finite() or amount < 0.0 { return :bad_amount(amount) }
+  if not percentage.is_finite() or percentage < 0.0 { return :bad_percentage(percentage) }
+  if direction == :fall and percentage > 100.0 { return :fall_over_100(percentage) }
+  if percentage > 0.0 and before.values[0] < 0.0 { return :negative_value(:before) }
+  if percentage > 0.0 and after.values[0] < 0.0 { return :negative_value(:after) }
+  none
 }
 
 pub fn Budget.allowance(self, before: F64) -> F64 {

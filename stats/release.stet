@@ -1,9 +1,10 @@
 // Holds two samples to a list of budgets, which share one significance level.
 
 import ./assessment { Assessment, assess }
-import ./budget { Budget }
+import ./budget { Budget, fault_of }
+import ./problem { Problem }
 import ./report { report_line, timeout_line }
-import ./sample { BudgetFault, Problem, Sample }
+import ./sample { Sample }
 import ./timeout { TimedOut, Timeout }
 
 pub type ReleaseVerdict = fail | pass | undecided
@@ -98,19 +99,6 @@ fn assess_all(
   // of their ranges misses, so they need only one share of the level between them.
   log_level = significance.ln() - F64(count_percentiles(budgets)).ln()
   budgets.map(budget => assess(budget, before, after, log_level, timeout))
-}
-
-fn fault_of(budget: Budget, before: Sample, after: Sample) -> BudgetFault? {
-  claim (result is none) == budget.is_usable_on(before.values, after.values)
-
-  Budget { percentile, direction, amount, percentage } = budget
-  if not (0.0 <= percentile <= 100.0) { return :bad_percentile(percentile) }
-  if not amount.is_finite() or amount < 0.0 { return :bad_amount(amount) }
-  if not percentage.is_finite() or percentage < 0.0 { return :bad_percentage(percentage) }
-  if direction == :fall and percentage > 100.0 { return :fall_over_100(percentage) }
-  if percentage > 0.0 and before.values[0] < 0.0 { return :negative_value(:before) }
-  if percentage > 0.0 and after.values[0] < 0.0 { return :negative_value(:after) }
-  none
 }
 
 fn count_percentiles(budgets: [Budget]) -> Int {

@@ -5,6 +5,3 @@ test "a value that isn't finite is refused, by its index in the caller's list" {
   bad = each(F64.nan(), F64.infinity(), -F64.infinity())
   expect Sample.new([9.0, bad, 1.0], :before) fails :not_finite(:before, 1)
 }
-
-expect "{Problem.empty(:before)}" == "the before sample is empty"
-expect "{Problem.not_finite(:after, 4)}" == "the after sample's value at index 4 isn't finite"

@@ -3,7 +3,8 @@
 import ./curves { Counts, lead }
 import ./likelihood { misfit, plausible_counts }
 import ./percentiles { rank_of, ranked, value_at }
-import ./sample { Problem, Sample, is_percentile }
+import ./problem { Problem }
+import ./sample { Sample, is_percentile }
 import ./search { first_where }
 import ./weighted_gap { critical_misfit, critical_value, log_ratio }
 

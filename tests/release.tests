@@ -149,9 +149,6 @@ test "a refusal says which budget, and why" {
   expect refusal_of([Budget { ..fine, direction: :fall, percentage: 100.0 }]) == "no refusal"
 }
 
-expect "{BudgetFault.negative_value(:after)}"
-  == "it has a percentage and the after sample has a negative value"
-
 test "bad samples and levels are refused as in the other calls" {
   budgets = [Budget { percentile: 50.0 }]
   expect check_release([], [1.0], 0.05, budgets) fails :empty(:before)
