@@ -1,9 +1,10 @@
 // Holds two samples to a list of budgets, which share one significance level.
 
+part report
+
 import ./assessment { Assessment, assess }
 import ./budget { Budget, fault_of }
 import ./problem { Problem }
-import ./report { report_line, timeout_line }
 import ./sample { Sample }
 import ./timeout { TimedOut, Timeout }
 
@@ -43,13 +44,6 @@ pub spec fn is_in_budgets(
     or (problem is :bad_budget(index, _)
       and 0 <= index < budgets.size
       and not budgets[index].is_usable_on(before, after))
-}
-
-// A line for the verdict, one for any timeout and one for each budget, with no newline at the end.
-pub fn ReleaseCheck.report(self) -> Text {
-  var lines: List<Text> = ["Release check: {@verdict}, at a significance level of {@significance}."]
-  if @timed_out is some(counts) { lines.push(timeout_line(counts)) }
-  (lines + @assessments.map(report_line)).join("\n")
 }
 
 // If there's a timeout, the samples are already capped at it.

@@ -1,16 +1,21 @@
 // Puts a release check's results into words, for a build log.
 
-import ./assessment { Assessment }
-import ./budget { Budget }
-import ./timeout { TimedOut }
+part of release
 
 const shown_digits = 6
 
-pub fn timeout_line(counts: TimedOut) -> Text {
+// A line for the verdict, one for any timeout and one for each budget, with no newline at the end.
+pub fn ReleaseCheck.report(self) -> Text {
+  var lines: List<Text> = ["Release check: {@verdict}, at a significance level of {@significance}."]
+  if @timed_out is some(counts) { lines.push(timeout_line(counts)) }
+  (lines + @assessments.map(report_line)).join("\n")
+}
+
+fn timeout_line(counts: TimedOut) -> Text {
   "Timed out at {counts.timeout.limit}: {counts.before} before and {counts.after} after."
 }
 
-pub fn report_line(found: Assessment) -> Text {
+fn report_line(found: Assessment) -> Text {
   percentage = if found.shift_percentage is some(share) { ", {signed(share)}%" } else { "" }
   var sentences: List<Text> = [
     "{found.outcome}: percentile {found.budget.percentile} {limit_of(found.budget)}.",
