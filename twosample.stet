@@ -10,6 +10,7 @@ pub module
 import ./stats/anderson_darling as ad
 import ./stats/assessment
 import ./stats/budget
+import ./stats/capped { CappedSamples }
 import ./stats/curves { Curves }
 import ./stats/fraction
 import ./stats/interleavings { Interleavings }
@@ -164,21 +165,13 @@ pub fn check_release(
   }
 
   check_significance(significance)
-  sorted_before = capped_sample(before, :before, timeout)
-  sorted_after = capped_sample(after, :after, timeout)
-  timed_out = timeout.map(given => given.count_in(before, after))
-  check = release.run(sorted_before, sorted_after, significance, budgets, timed_out)
+  samples = CappedSamples(before, after, timeout)
+  check = release.run(samples, significance, budgets)
   prove every found in check.assessments {
-    found.is_between(sorted_before.values, sorted_after.values)
+    found.is_between(samples.before.sample.values, samples.after.sample.values)
   }
 
   check
-}
-
-fn capped_sample(values: [F64], side: Side, timeout: Timeout?) -> Sample fails Problem {
-  claim if succeeds { result.has_percentiles_of(as_counted(values, timeout)) }
-
-  if timeout is some(given) { Sample(given.cap(values), side) } else { Sample(values, side) }
 }
 
 fn check_significance(significance: F64) fails Problem {

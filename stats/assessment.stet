@@ -1,10 +1,11 @@
 // Holds two samples to one budget.
 
+import ./bounds { Bounds }
 import ./budget { Budget }
-import ./percentiles { ranked, value_at }
+import ./capped { CappedSample, Ranks, Times }
+import ./percentiles { value_at }
 import ./places { Row, likely_pairs }
-import ./sample { Sample, is_percentile }
-import ./timeout { Timeout }
+import ./sample { is_percentile }
 
 // `unclear` means that the range allows for both of the others.
 pub type Outcome = over | within | unclear
@@ -46,35 +47,32 @@ pub spec fn Assessment.is_between(self, before: [F64], after: [F64]) -> Bool {
     and is_percentile(@after, after, @budget.percentile)
 }
 
-// `log_level` is the log of the chance that the range may miss the true excess. If there's a
-// timeout, the samples are already capped at it.
+// `log_level` is the log of the chance that the range may miss the true excess.
 pub fn assess(
   budget: Budget,
-  before: Sample,
-  after: Sample,
+  before: CappedSample,
+  after: CappedSample,
   log_level: F64,
-  timeout: Timeout? = none,
 ) -> Assessment {
   proved require budget.is_valid()
 
-  claim identical(result.budget, budget) and result.is_between(before.values, after.values)
+  claim identical(result.budget, budget)
+    and result.is_between(before.sample.values, after.sample.values)
 
-  start = value_at(before, budget.percentile)
-  end = value_at(after, budget.percentile)
+  start = value_at(before.sample, budget.percentile)
+  end = value_at(after.sample, budget.percentile)
   excess = budget.excess(start, end)
 
-  // Taken this way round, a fall is the very same calculation as a rise with the samples swapped.
-  (size, other) = budget.direction.upward(before.values.size, after.values.size)
-  rows = likely_pairs(budget.percentile, size, other, log_level)
-  evidence = Evidence { budget, before, after, rows, timeout }
-  at_face_value = holding(excess, evidence.true_excess(:shortest, :shortest))
-  (low, high) = if timeout is none {
-    at_face_value
+  regions = likely_regions(budget, before.size(), after.size(), log_level)
+  has_timeouts = before.timed_out > 0 or after.timed_out > 0
+  at_the_timeout = range_of(budget, excess, regions, before.at_quickest(), after.at_quickest())
+  range = if has_timeouts {
+    range_of(budget, excess, regions, before.as_known(), after.as_known())
   } else {
-    holding(excess, evidence.true_excess(:unknown, :unknown))
+    at_the_timeout
   }
 
-  outcome = outcome_of((low, high))
+  outcome = outcome_of(range)
   Assessment {
     budget,
     before: start,
@@ -83,96 +81,92 @@ pub fn assess(
     shift_percentage: if start > 0.0 { as_percentage(end - start, start) } else { none },
     allowance: budget.allowance(start),
     excess,
-    low,
-    high,
+    low: range.low,
+    high: range.high,
     outcome,
-    has_too_few_values: not at_face_value.0.is_finite() or not at_face_value.1.is_finite(),
-    has_too_many_timeouts: outcome == :unclear and timeout is not none and evidence.could_settle(),
-    is_widened_by_timeouts: low < at_face_value.0 or high > at_face_value.1,
+    has_too_few_values: at_the_timeout.is_endless(),
+    has_too_many_timeouts: outcome == :unclear
+      and has_timeouts
+      and could_settle(budget, regions, before, after),
+    is_widened_by_timeouts: range.reaches_beyond(at_the_timeout),
   }
 }
 
-fn outcome_of(range: (F64, F64)) -> Outcome {
-  (low, high) = range
-  if low > 0.0 { :over } else if high <= 0.0 { :within } else { :unclear }
+fn outcome_of(range: Bounds) -> Outcome {
+  if range.low > 0.0 { :over } else if range.high <= 0.0 { :within } else { :unclear }
 }
 
-// Stretches the range as far as it takes to hold the measured excess.
-fn holding(excess: F64, range: (F64, F64)) -> (F64, F64) {
-  (least, most) = range
-  (if least < excess { least } else { excess }, if most > excess { most } else { excess })
+// A stretch of each sample, in which the two true percentiles could lie together.
+data Region { before: Ranks, after: Ranks }
+
+// The true percentiles lie in one of these, but for a chance of at most the level.
+//
+// A fall's rows go by the sample after. They cover the same pairs as a rise's would, but this way a
+// fall rounds just as a rise does with the samples swapped.
+fn likely_regions(budget: Budget, before: Size, after: Size, log_level: F64) -> List<Region> {
+  match budget.direction {
+    :rise => likely_pairs(budget.percentile, before, after, log_level)
+      .map(row => Region { before: first_ranks(row), after: second_ranks(row) })
+    :fall => likely_pairs(budget.percentile, after, before, log_level)
+      .map(row => Region { before: second_ranks(row), after: first_ranks(row) })
+  }
 }
 
-// What a budget's range is worked out from. Each row counts first in the sample that's lower if the
-// percentile went in the limited direction.
-data Evidence {
+// With k of a sample's values below it, a true percentile lies from the kth value to the next.
+fn first_ranks(row: Row) -> Ranks { Ranks { first: row.count, last: row.count + 1 } }
+
+fn second_ranks(row: Row) -> Ranks { Ranks { first: row.least, last: row.most + 1 } }
+
+// A budget's range: every excess that a likely region allows, and the measured one.
+fn range_of(
   budget: Budget,
-  before: read Sample,
-  after: read Sample,
-  rows: [Row],
-  timeout: Timeout?,
-}
+  measured: F64,
+  regions: [Region],
+  before: Times,
+  after: Times,
+) -> Bounds {
+  claim measured.is_nan() or result.low <= measured <= result.high
 
-// How long one sample's timed-out requests are taken to have needed: just the timeout, as long as a
-// float allows, or anything from the timeout up.
-type Needed = shortest | longest | unknown
-
-// Whether some times for the timed-out requests would make the budget over or within. An excess
-// goes only one way as a time before grows, and the other way as a time after does. So no times
-// take the range further up or down than these two extremes.
-fn Evidence.could_settle(self) -> Bool {
-  @outcome_if(:shortest, :longest) != :unclear or @outcome_if(:longest, :shortest) != :unclear
-}
-
-fn Evidence.outcome_if(self, needed_before: Needed, needed_after: Needed) -> Outcome {
-  start = @at_least(value_at(@before, @budget.percentile), needed_before)
-  end = @at_least(value_at(@after, @budget.percentile), needed_after)
-  outcome_of(holding(@budget.excess(start, end), @true_excess(needed_before, needed_after)))
-}
-
-// The least and the most that the excess can be, wherever the true percentiles are likely to lie.
-fn Evidence.true_excess(self, needed_before: Needed, needed_after: Needed) -> (F64, F64) {
-  (needed_lower, needed_higher) = @budget.direction.upward(needed_before, needed_after)
-  (lower, higher) = match @budget.direction {
-    :rise => (@before, @after)
-    :fall => (@after, @before)
+  var likely = Bounds { low: F64.infinity(), high: -F64.infinity() }
+  for region in regions {
+    here = excess_between(budget, before.between(region.before), after.between(region.after))
+    likely = Bounds { low: min(likely.low, here.low), high: max(likely.high, here.high) }
   }
 
-  var least = F64.infinity(), most = -F64.infinity()
-  for row in @rows {
-    bottom_of_lower = @at_least(ranked(lower, row.count), needed_lower)
-    top_of_lower = @at_most(ranked(lower, row.count + 1), needed_lower)
-    bottom_of_higher = @at_least(ranked(higher, row.least), needed_higher)
-    top_of_higher = @at_most(ranked(higher, row.most + 1), needed_higher)
-    least = min(least, excess_at(@budget, top_of_lower, bottom_of_higher))
-    most = max(most, excess_at(@budget, bottom_of_lower, top_of_higher))
-  }
-
-  (least, most)
+  var range = Bounds.exactly(measured)
+  range.cover(likely)
+  range
 }
 
-// The least time that a capped value stands for.
-fn Evidence.at_least(self, value: F64, needed: Needed) -> F64 {
-  if needed == :longest and @is_timed_out(value) { F64.max_value() } else { value }
-}
-
-// The most time that it stands for.
-fn Evidence.at_most(self, value: F64, needed: Needed) -> F64 {
-  if needed == :unknown and @is_timed_out(value) {
-    F64.infinity()
-  } else {
-    @at_least(value, needed)
+// An excess goes only one way as the value before grows, and the other way as the value after does.
+// So its own bounds are at two opposite corners of theirs.
+fn excess_between(budget: Budget, before: Bounds, after: Bounds) -> Bounds {
+  furthest_up = budget.excess(before.low, after.high)
+  furthest_down = budget.excess(before.high, after.low)
+  match budget.direction {
+    :rise => Bounds { low: furthest_down, high: furthest_up }
+    :fall => Bounds { low: furthest_up, high: furthest_down }
   }
 }
 
-// Infinity here is no request, but the end of the places beyond a sample's last value.
-fn Evidence.is_timed_out(self, value: F64) -> Bool {
-  value.is_finite() and @timeout is some(given) and given.is_reached_by(value)
+// Whether some times for the timed-out requests would make the budget over or within. No times take
+// the range further up or down than one sample's quickest against the other's slowest.
+fn could_settle(
+  budget: Budget,
+  regions: [Region],
+  before: CappedSample,
+  after: CappedSample,
+) -> Bool {
+  outcome_if(budget, regions, before.at_quickest(), after.at_slowest()) != :unclear
+    or outcome_if(budget, regions, before.at_slowest(), after.at_quickest()) != :unclear
 }
 
-fn excess_at(budget: Budget, lower: F64, higher: F64) -> F64 {
-  (before, after) = budget.direction.upward(lower, higher)
-  budget.excess(before, after)
+// The outcome, had the requests finished in these times. Each is exact, so either end of it will
+// do.
+fn outcome_if(budget: Budget, regions: [Region], before: Times, after: Times) -> Outcome {
+  start = before.at_percentile(budget.percentile).low
+  end = after.at_percentile(budget.percentile).low
+  outcome_of(range_of(budget, budget.excess(start, end), regions, before, after))
 }
 
 // Multiplying first makes 29 in 100 come to exactly 29, but can overflow.

@@ -1,11 +1,14 @@
 import random
 import ./budget { Direction }
+import ./capped { CappedSamples }
 import ./helpers { SmallSample, floats, ramp }
+import ./timeout { Timeout }
 
 const endless = F64.infinity()
 
 fn assessed(budget: Budget, before: [F64], after: [F64], level: F64 = 0.05) -> Assessment {
-  assess(budget, Sample(before, :before), Sample(after, :after), level.ln())
+  samples = CappedSamples(before, after, none)
+  assess(budget, samples.before, samples.after, level.ln())
 }
 
 // The ticket's words, in plain floats.
@@ -92,9 +95,8 @@ fn assessed_with(
   after: [F64],
   level: F64 = 0.05,
 ) -> Assessment {
-  timeout = Timeout(limit)
-  (capped_before, capped_after) = (timeout.cap(before), timeout.cap(after))
-  assess(budget, Sample(capped_before, :before), Sample(capped_after, :after), level.ln(), timeout)
+  samples = CappedSamples(before, after, Timeout(limit))
+  assess(budget, samples.before, samples.after, level.ln())
 }
 
 // A timed-out request took anything from the timeout up, so both of those extremes are tried.

@@ -4,9 +4,9 @@ part report
 
 import ./assessment { Assessment, assess }
 import ./budget { Budget, fault_of }
+import ./capped { CappedSample, CappedSamples }
 import ./problem { Problem }
-import ./sample { Sample }
-import ./timeout { TimedOut, Timeout }
+import ./timeout { TimedOut }
 
 pub type ReleaseVerdict = fail | pass | undecided
 
@@ -46,53 +46,47 @@ pub spec fn is_in_budgets(
       and not budgets[index].is_usable_on(before, after))
 }
 
-// If there's a timeout, the samples are already capped at it.
-pub fn run(
-  before: Sample,
-  after: Sample,
-  significance: F64,
-  budgets: [Budget],
-  timed_out: TimedOut?,
-) -> ReleaseCheck fails Problem {
-  claim succeeds == are_usable(budgets, before.values, after.values)
-  claim if fails problem { is_in_budgets(problem, budgets, before.values, after.values) }
-  claim if succeeds { result.answers(budgets, before.values, after.values) }
-  claim if succeeds { identical(result.timed_out, timed_out) }
+pub fn run(samples: CappedSamples, significance: F64, budgets: [Budget]) -> ReleaseCheck
+    fails Problem {
+  spec before = samples.before.sample.values
+  spec after = samples.after.sample.values
+
+  claim succeeds == are_usable(budgets, before, after)
+  claim if fails problem { is_in_budgets(problem, budgets, before, after) }
+  claim if succeeds { result.answers(budgets, before, after) }
+  claim if succeeds { identical(result.timed_out, samples.timed_out) }
   claim if succeeds {
-    identical(
-      result.assessments,
-      assess_all(budgets, before, after, significance, reached_timeout(timed_out)),
-    )
+    identical(result.assessments, assess_all(budgets, samples.before, samples.after, significance))
   }
 
   if budgets.is_empty() { fail :no_budgets }
   for index, budget in budgets {
-    if fault_of(budget, before, after) is some(fault) { fail :bad_budget(index, fault) }
+    if fault_of(budget, samples.before.sample, samples.after.sample) is some(fault) {
+      fail :bad_budget(index, fault)
+    }
   }
 
-  assessments = assess_all(budgets, before, after, significance, reached_timeout(timed_out))
-  ReleaseCheck { verdict: verdict_of(assessments), significance, timed_out, assessments }
-}
-
-// A timeout that nothing reached has no say in the ranges.
-fn reached_timeout(timed_out: TimedOut?) -> Timeout? {
-  counts = try timed_out
-  if counts.before > 0 or counts.after > 0 { counts.timeout } else { none }
+  assessments = assess_all(budgets, samples.before, samples.after, significance)
+  ReleaseCheck {
+    verdict: verdict_of(assessments),
+    significance,
+    timed_out: samples.timed_out,
+    assessments,
+  }
 }
 
 fn assess_all(
   budgets: [Budget],
-  before: Sample,
-  after: Sample,
+  before: CappedSample,
+  after: CappedSample,
   significance: F64,
-  timeout: Timeout?,
 ) -> List<Assessment> {
   proved require every budget in budgets { budget.is_valid() }
 
   // Budgets at one percentile go by the same likely ranks. If those hold the true percentiles, none
   // of their ranges misses, so they need only one share of the level between them.
   log_level = significance.ln() - F64(count_percentiles(budgets)).ln()
-  budgets.map(budget => assess(budget, before, after, log_level, timeout))
+  budgets.map(budget => assess(budget, before, after, log_level))
 }
 
 fn count_percentiles(budgets: [Budget]) -> Int {

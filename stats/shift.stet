@@ -1,5 +1,6 @@
 // How far each percentile moved, with a band that holds for all percentiles at once.
 
+import ./bounds { Bounds }
 import ./curves { Counts, lead }
 import ./likelihood { misfit, plausible_counts }
 import ./percentiles { rank_of, ranked, value_at }
@@ -124,26 +125,19 @@ fn ShiftCurve.shift_at(self, percentile: F64) -> Shift {
   after = value_at(@after, percentile)
   shift = after - before
 
-  var band = Band { low: shift, high: shift }
+  var band = Bounds.exactly(shift)
   band.cover(@band_at_sample_percentile(percentile))
   @cover_true_percentile(edit band, percentile)
-  if @holds_zero { band.cover(Band { low: 0.0, high: 0.0 }) }
+  if @holds_zero { band.cover(Bounds.exactly(0.0)) }
 
-  Band { low, high } = band
+  Bounds { low, high } = band
   movement: Movement = if low > 0.0 { :up } else if high < 0.0 { :down } else { :unclear }
   Shift { percentile, before, after, shift, low, high, movement }
 }
 
-data Band { low: F64, high: F64 }
-
-fn Band.cover(edit self, other: Band) {
-  if other.low < @low { @low = other.low }
-  if other.high > @high { @high = other.high }
-}
-
 // The band of Doksum and Sievers (1976): wherever this value of `before` could be moved to among
 // those of `after`, without opening a critical gap. This is the part that limits false alarms.
-fn ShiftCurve.band_at_sample_percentile(self, percentile: F64) -> Band {
+fn ShiftCurve.band_at_sample_percentile(self, percentile: F64) -> Bounds {
   sizes = Counts { before: @before.values.size, after: @after.values.size }
   rank = rank_of(percentile, sizes.before)
   lowest = first_where(0, sizes.after, after => {
@@ -157,14 +151,14 @@ fn ShiftCurve.band_at_sample_percentile(self, percentile: F64) -> Band {
   })
 
   start = ranked(@before, rank)
-  Band { low: ranked(@after, lowest) - start, high: ranked(@after, highest) - start }
+  Bounds { low: ranked(@after, lowest) - start, high: ranked(@after, highest) - start }
 }
 
 // That band is for the shift at the sample's own percentile, which is only near the true one. If
 // the spread has changed, the two shifts can be far apart. So this also covers each pair of places
 // where the true percentiles could be, which is where the two misfits, as shares of their limits,
 // add up to less than 1.
-fn ShiftCurve.cover_true_percentile(self, edit band: Band, percentile: F64) {
+fn ShiftCurve.cover_true_percentile(self, edit band: Bounds, percentile: F64) {
   (first, end) = plausible_counts(percentile, @before.values.size, @before_limit)
   for count in first..end {
     used = misfit(count, @before.values.size, percentile / 100.0) / @before_limit
@@ -174,6 +168,6 @@ fn ShiftCurve.cover_true_percentile(self, edit band: Band, percentile: F64) {
 
     low = ranked(@after, lowest) - ranked(@before, count + 1)
     high = ranked(@after, highest) - ranked(@before, count)
-    band.cover(Band { low, high })
+    band.cover(Bounds { low, high })
   }
 }
