@@ -3,7 +3,7 @@
 
 import random
 import twosample { Budget, Timeout, check_release }
-import ./timeouts { no_use, reasons, too_few, too_many }
+import ./check_helpers { no_use, reasons, too_few, too_many }
 
 type ModestSize = Int where 1 <= it <= 120
 

@@ -3,12 +3,13 @@
 
 import random
 import twosample { Budget, ReleaseVerdict, check_release, compare }
-import ./release { figures, span }
+import /stats/helpers { ramp }
+import ./check_helpers { figures }
 
 const median_by_a_tenth: List<Budget> = [Budget { percentile: 50.0, percentage: 10.0 }]
 
 test "the README's check of one figure from each run gives what it shows" {
-  check = check_release(span(101, 120), span(131, 150), 0.05, median_by_a_tenth)
+  check = check_release(ramp(20, 101.0), ramp(20, 131.0), 0.05, median_by_a_tenth)
   expect figures(check.assessments[0]) == (110.0, 140.0, 11.0, 19.0) and check.verdict == :fail
 }
 

@@ -1,26 +1,11 @@
 // The worked cases of `check_release`, as a caller sees them.
 
-import twosample { Assessment, Budget, BudgetFault, Outcome, Problem, ReleaseCheck, check_release }
-
-// Each whole number once.
-pub fn span(first: Int, last: Int) -> List<F64> {
-  List.filled_by(last - first + 1, i => F64(first + i))
-}
-
-pub fn outcomes(check: ReleaseCheck) -> List<Outcome> {
-  check.assessments.map(found => found.outcome)
-}
-
-fn ranges(check: ReleaseCheck) -> List<(F64, F64)> {
-  check.assessments.map(found => (found.low, found.high))
-}
-
-pub fn figures(found: Assessment) -> (F64, F64, F64, F64) {
-  (found.before, found.after, found.allowance, found.excess)
-}
+import twosample { Budget, BudgetFault, Outcome, Problem, ReleaseCheck, check_release }
+import /stats/helpers { ramp }
+import ./check_helpers { figures, outcomes, ranges, rounded_ends }
 
 fn median_up_by_100(amount: F64) -> ReleaseCheck {
-  check_release(span(1, 1000), span(101, 1100), 0.05, [Budget { percentile: 50.0, amount }])
+  check_release(ramp(1000, 1.0), ramp(1000, 101.0), 0.05, [Budget { percentile: 50.0, amount }])
 }
 
 test "one budget has a range that's much narrower than the band" {
@@ -43,17 +28,17 @@ test "a larger amount makes that unclear, and then within" {
 
 test "three budgets share the level, and falls are the same with the samples swapped" {
   rises = [50.0, 90.0, 99.0].map(percentile => Budget { percentile })
-  check = check_release(span(1, 1000), span(101, 1100), 0.05, rises)
+  check = check_release(ramp(1000, 1.0), ramp(1000, 101.0), 0.05, rises)
   expect outcomes(check) == [:over, :over, :over]
   expect 30.0 < check.assessments[0].low and check.assessments[0].high < 170.0
 
   falls = rises.map(budget => Budget { ..budget, direction: :fall })
-  swapped = check_release(span(101, 1100), span(1, 1000), 0.05, falls)
-  expect ranges(swapped) == ranges(check) and outcomes(swapped) == outcomes(check)
+  swapped = check_release(ramp(1000, 101.0), ramp(1000, 1.0), 0.05, falls)
+  expect ranges(swapped) == ranges(check)
 }
 
 test "doubling the slowest hundredth fails only the budget in the tail" {
-  before = span(1, 3000)
+  before = ramp(3000, 1.0)
   after = before.map(ms => if ms > 2970.0 { 2.0 * ms } else { ms })
   budgets = [50.0, 90.0, 99.5].map(percentile => Budget { percentile, percentage: 10.0 })
   check = check_release(before, after, 0.05, budgets)
@@ -63,13 +48,14 @@ test "doubling the slowest hundredth fails only the budget in the tail" {
 }
 
 test "ten values are enough for a median" {
-  expect outcomes(check_release(span(1, 10), span(1001, 1010), 0.05, [Budget { percentile: 50.0 }]))
-    == [:over]
+  expect outcomes(check_release(ramp(10, 1.0), ramp(10, 1001.0), 0.05, [
+    Budget { percentile: 50.0 },
+  ])) == [:over]
 }
 
 test "a hundred values are too few for the 99th percentile" {
   budgets = [50.0, 99.0].map(percentile => Budget { percentile, amount: 1000.0 })
-  check = check_release(span(1, 100), span(1, 100), 0.05, budgets)
+  check = check_release(ramp(100, 1.0), ramp(100, 1.0), 0.05, budgets)
   expect outcomes(check) == [:within, :unclear] and check.verdict == :undecided
   expect check.assessments[1].high == F64.infinity()
   expect check.report().lines().map(line => line.contains("too few values")) == [false, false, true]
@@ -86,7 +72,7 @@ test "using exactly the allowance is within" {
 
 test "a percentile that's zero has no percentage, and can be within" {
   zeros = List.filled(900, 0.0)
-  check = check_release(zeros + span(1, 100), zeros + span(51, 150), 0.05, [
+  check = check_release(zeros + ramp(100, 1.0), zeros + ramp(100, 51.0), 0.05, [
     Budget { percentile: 50.0, percentage: 10.0 },
     Budget { percentile: 95.0, amount: 8.0, percentage: 10.0 },
   ])
@@ -97,7 +83,7 @@ test "a percentile that's zero has no percentage, and can be within" {
 }
 
 test "one percentile can have a budget in each direction" {
-  check = check_release(span(1001, 2000), span(701, 1700), 0.05, [
+  check = check_release(ramp(1000, 1001.0), ramp(1000, 701.0), 0.05, [
     Budget { percentile: 10.0, direction: :fall, percentage: 10.0 },
     Budget { percentile: 10.0 },
   ])
@@ -110,20 +96,20 @@ test "one percentile can have a budget in each direction" {
 
 test "a percentage is refused if either sample has a negative value" {
   budgets = [Budget { percentile: 50.0, amount: 1.0 }, Budget { percentile: 90.0, percentage: 5.0 }]
-  expect check_release([-1.0, 2.0, 3.0], span(1, 3), 0.05, budgets) fails :bad_budget(
+  expect check_release([-1.0, 2.0, 3.0], ramp(3, 1.0), 0.05, budgets) fails :bad_budget(
     1,
     :negative_value(:before),
   )
-  expect check_release(span(1, 3), [2.0, -1.0, 3.0], 0.05, budgets) fails :bad_budget(
+  expect check_release(ramp(3, 1.0), [2.0, -1.0, 3.0], 0.05, budgets) fails :bad_budget(
     1,
     :negative_value(:after),
   )
-  expect check_release([-1.0, 2.0, 3.0], span(1, 3), 0.05, budgets[..1]).verdict == :undecided
+  expect check_release([-1.0, 2.0, 3.0], ramp(3, 1.0), 0.05, budgets[..1]).verdict == :undecided
   expect check_release([-0.0], [0.0], 0.05, budgets).verdict == :undecided
 }
 
 fn refusal_of(budgets: [Budget]) -> Text {
-  _ = check_release(span(1, 3), span(1, 3), 0.05, budgets) catch problem { return "{problem}" }
+  _ = check_release(ramp(3, 1.0), ramp(3, 1.0), 0.05, budgets) catch problem { return "{problem}" }
   "no refusal"
 }
 
@@ -158,7 +144,7 @@ test "bad samples and levels are refused as in the other calls" {
 
 test "a report has the verdict, and each budget's outcome, limit and figures" {
   zeros = List.filled(900, 0.0)
-  check = check_release(zeros + span(1, 100), zeros + span(51, 150), 0.05, [
+  check = check_release(zeros + ramp(100, 1.0), zeros + ramp(100, 51.0), 0.05, [
     Budget { percentile: 50.0, direction: :fall },
     Budget { percentile: 95.0, amount: 8.0, percentage: 10.0 },
     Budget { percentile: 99.9, amount: 50.0 },
@@ -179,18 +165,18 @@ test "a report has the verdict, and each budget's outcome, limit and figures" {
 test "a report blames too few values only for an unclear budget with an endless range" {
   expect not median_up_by_100(100.0).report().contains("too few")
 
-  over = check_release(span(1, 1000), span(5001, 5100), 0.05, [Budget { percentile: 99.0 }])
+  over = check_release(ramp(1000, 1.0), ramp(100, 5001.0), 0.05, [Budget { percentile: 99.0 }])
   expect outcomes(over) == [:over] and over.assessments[0].high == F64.infinity()
   expect not over.report().contains("too few")
 
-  lowest = check_release(span(1, 1000), span(11, 110), 0.05, [Budget { percentile: 1.0 }])
+  lowest = check_release(ramp(1000, 1.0), ramp(100, 11.0), 0.05, [Budget { percentile: 1.0 }])
   expect outcomes(lowest) == [:unclear] and lowest.assessments[0].high.is_finite()
   expect lowest.report().contains("too few values")
 }
 
 // The ranges here come from a separate program, which ranked every pair of counts.
 test "the README's release check gives what it shows" {
-  before = span(1, 3000)
+  before = ramp(3000, 1.0)
   after = before.map(ms => if ms > 2970.0 { 2.0 * ms } else { ms })
   check = check_release(before, after, 0.05, [
     Budget { percentile: 50.0, percentage: 10.0 },
@@ -199,7 +185,7 @@ test "the README's release check gives what it shows" {
   ])
 
   expect check.verdict == :fail
-  expect ranges(check).map(((low, high)) => (low.round_to(6), high.round_to(6)))
+  expect check.assessments.map(rounded_ends)
     == [(-267.2, -32.9), (-340.6, -199.2), (2659.0, 2712.2)]
 }
 
@@ -210,7 +196,7 @@ test "the tails need about as many values as the README says" {
     + List.filled_by(percentiles - 1, i => Budget { percentile: F64(10 + i) })
 
   for (size, outcome) in [(enough, Outcome.within), (enough * 95 / 100, Outcome.unclear)] {
-    expect outcomes(check_release(span(1, size), span(1, size), 0.05, budgets))[0] == outcome
+    expect outcomes(check_release(ramp(size, 1.0), ramp(size, 1.0), 0.05, budgets))[0] == outcome
   }
 }
 
@@ -237,7 +223,7 @@ test "of several faults in one budget, the first is named" {
 
 test "a report gives a fall as a negative shift, with an excess in the limited direction" {
   budgets = [Budget { percentile: 10.0, direction: :fall, percentage: 10.0 }]
-  expect check_release(span(1001, 2000), span(701, 1700), 0.05, budgets).report().lines()[1]
+  expect check_release(ramp(1000, 1001.0), ramp(1000, 701.0), 0.05, budgets).report().lines()[1]
     == "over: percentile 10 may fall by 10%. It went from 1100 to 800 (-300, -27.2727%). "
       + "Less the allowance of 110, that's an excess of 190 "
       + "(the true excess is from 158.2 to 221.5)."
@@ -245,7 +231,7 @@ test "a report gives a fall as a negative shift, with an excess in the limited d
 
 test "a report gives no percentage for a shift from a negative value" {
   budgets = [Budget { percentile: 50.0, amount: 160.0 }]
-  check = check_release(span(-1000, -1), span(-900, 99), 0.05, budgets)
+  check = check_release(ramp(1000, -1000.0), ramp(1000, -900.0), 0.05, budgets)
   expect check.verdict == :pass
   expect check.report().lines()[1]
     == "within: percentile 50 may rise by 160. It went from -501 to -401 (+100). "

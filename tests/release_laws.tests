@@ -1,7 +1,9 @@
 // What `check_release` promises for any samples and budgets.
 
 import random
-import twosample { Budget, Outcome, ReleaseCheck, Timeout, check_release, shift_curve }
+import twosample { Budget, ReleaseCheck, Timeout, check_release, shift_curve }
+import /stats/helpers { ramp }
+import ./check_helpers { ranges }
 
 type ModestSize = Int where 1 <= it <= 120
 
@@ -45,10 +47,6 @@ test "reordering the budgets changes no result" (seed: Int, size: ModestSize, ot
   shuffled = check_release(before, after, 0.05, order.map(i => budgets[i]))
   expect shuffled.verdict == check.verdict
   expect ranges(shuffled) == order.map(i => ranges(check)[i])
-}
-
-fn ranges(check: ReleaseCheck) -> List<(F64, F64, F64, Outcome)> {
-  check.assessments.map(found => (found.low, found.excess, found.high, found.outcome))
 }
 
 test "a swap with each direction reversed changes nothing" (
@@ -135,7 +133,7 @@ test "a timeout can hide an outcome, but never makes one up" (
 }
 
 test "only a budget at another percentile widens a range" {
-  values = List.filled_by(1000, i => F64(i))
+  values = ramp(1000)
   median = Budget { percentile: 50.0 }
   alone = check_release(values, values, 0.05, [median])
   same = check_release(values, values, 0.05, [median, Budget { ..median, direction: :fall }])
