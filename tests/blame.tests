@@ -4,23 +4,7 @@
 import random
 import twosample { Budget, Timeout, check_release }
 import ./check_helpers { no_use, reasons, too_few, too_many }
-
-type ModestSize = Int where 1 <= it <= 120
-
-fn any_sample(edit rng: random.Rng, size: Size) -> List<F64> {
-  (start, spread) = (rng.below(20), rng.between(1, 30))
-  List.filled_by(size, _ => F64(start + rng.below(spread)))
-}
-
-fn any_budget(edit rng: random.Rng) -> Budget {
-  percentiles = [0.0, 5.0, 25.0, 50.0, 66.6, 80.0, 90.0, 99.0, 100.0]
-  Budget {
-    percentile: percentiles[rng.below(percentiles.size)],
-    direction: if rng.chance(0.5) { :rise } else { :fall },
-    amount: F64(rng.below(3) * rng.below(20)),
-    percentage: F64(rng.below(2) * rng.below(5) * 25),
-  }
-}
+import ./draw_helpers { Grain, ModestSize, any_budget, any_sample }
 
 // Some ways in which the requests could have finished: all at the timeout, all a little or far
 // beyond it, or each at a time of its own.
@@ -29,16 +13,11 @@ fn finishes(edit rng: random.Rng, values: [F64], limit: F64) -> List<List<F64>> 
   alike + [values.map(ms => if ms < limit { ms } else { limit + F64(rng.below(100)) })]
 }
 
-test "timeouts are blamed exactly when some times for them would have settled the budget" (
-  seed: Int,
-  size: ModestSize,
-  other: ModestSize,
-) {
-  set_time_limit(120s)
+fn expect_exact_blame(seed: Int, size: ModestSize, other: ModestSize, grain: Grain, level: F64) {
   var rng = random.new(seed)
-  (before, after) = (any_sample(edit rng, size), any_sample(edit rng, other))
-  budgets = List.filled_by(4, _ => any_budget(edit rng))
-  (level, limit) = (each(0.05, 0.9, 1.0 - 1e-16), F64(rng.between(1, 40)))
+  (before, after) = (any_sample(edit rng, size, grain), any_sample(edit rng, other, grain))
+  budgets = List.filled_by(4, _ => any_budget(edit rng, grain))
+  limit = F64(rng.between(1, 40))
   check = check_release(before, after, level, budgets, Timeout(limit))
 
   afters = finishes(edit rng, after, limit)
@@ -58,4 +37,23 @@ test "timeouts are blamed exactly when some times for them would have settled th
     if is_unclear and is_wider and not could_settle { expected.push(no_use) }
     expect reasons(check)[i] == expected.join(" ")
   }
+}
+
+// A slow test gets a fixed amount of work, so each grain has a test of its own.
+test "timeouts are blamed exactly when some times for them would have settled the budget" (
+  seed: Int,
+  size: ModestSize,
+  other: ModestSize,
+) {
+  set_time_limit(120s)
+  expect_exact_blame(seed, size, other, :whole, each(0.05, 0.9, 1.0 - 1e-16))
+}
+
+test "timeouts are blamed by the same rule where the figures have to be rounded" (
+  seed: Int,
+  size: ModestSize,
+  other: ModestSize,
+) {
+  set_time_limit(120s)
+  expect_exact_blame(seed, size, other, :tenths, each(0.05, 0.9, 1.0 - 1e-16))
 }

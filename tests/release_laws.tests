@@ -4,29 +4,13 @@ import random
 import twosample { Budget, ReleaseCheck, Timeout, check_release, shift_curve }
 import /stats/helpers { ramp }
 import ./check_helpers { ranges }
-
-type ModestSize = Int where 1 <= it <= 120
-
-// The narrowest spread makes ties.
-fn any_sample(edit rng: random.Rng, size: Size) -> List<F64> {
-  (start, spread) = (rng.below(30), 10.pow(rng.between(1, 4)))
-  List.filled_by(size, _ => F64(start + rng.below(spread)) / 10.0)
-}
-
-fn any_budgets(edit rng: random.Rng) -> List<Budget> {
-  percentiles = [0.0, -0.0, 5.0, 25.0, 50.0, 50.0, 66.6, 90.0, 99.0, 100.0]
-  List.filled_by(rng.between(1, 5), _ => Budget {
-    percentile: percentiles[rng.below(percentiles.size)],
-    direction: if rng.chance(0.5) { :rise } else { :fall },
-    amount: F64(rng.below(20)) / 10.0,
-    percentage: F64(rng.below(5) * 25),
-  })
-}
+import ./draw_helpers { Grain, ModestSize, any_budgets, any_sample, any_timeout }
 
 test "the figures are the shift curve's" (seed: Int, size: ModestSize, other: ModestSize) {
   var rng = random.new(seed)
-  (before, after) = (any_sample(edit rng, size), any_sample(edit rng, other))
-  budgets = any_budgets(edit rng)
+  grain = each(Grain.all)
+  (before, after) = (any_sample(edit rng, size, grain), any_sample(edit rng, other, grain))
+  budgets = any_budgets(edit rng, grain)
   curve = shift_curve(before, after, 0.05)
   check = check_release(before, after, 0.05, budgets)
   expect check.assessments.map(found => found.budget) == budgets
@@ -38,8 +22,9 @@ test "the figures are the shift curve's" (seed: Int, size: ModestSize, other: Mo
 
 test "reordering the budgets changes no result" (seed: Int, size: ModestSize, other: ModestSize) {
   var rng = random.new(seed)
-  (before, after) = (any_sample(edit rng, size), any_sample(edit rng, other))
-  budgets = any_budgets(edit rng)
+  grain = each(Grain.all)
+  (before, after) = (any_sample(edit rng, size, grain), any_sample(edit rng, other, grain))
+  budgets = any_budgets(edit rng, grain)
   var order = List.filled_by(budgets.size, i => i)
   rng.shuffle(edit order)
 
@@ -55,9 +40,10 @@ test "a swap with each direction reversed changes nothing" (
   other: ModestSize,
 ) {
   var rng = random.new(seed)
-  before = any_sample(edit rng, size).map(value => value - 2.5)
-  after = any_sample(edit rng, other).map(value => value - 2.5)
-  budgets = any_budgets(edit rng).map(budget => Budget { ..budget, percentage: 0.0 })
+  grain = each(Grain.all)
+  before = any_sample(edit rng, size, grain).map(value => value - 2.5)
+  after = any_sample(edit rng, other, grain).map(value => value - 2.5)
+  budgets = any_budgets(edit rng, grain).map(budget => Budget { ..budget, percentage: 0.0 })
   reversed = budgets.map(budget => Budget {
     ..budget,
     direction: if budget.direction == :rise { :fall } else { :rise },
@@ -66,11 +52,6 @@ test "a swap with each direction reversed changes nothing" (
   timeout = each(none, some(any_timeout(edit rng, before + after)))
   expect ranges(check_release(after, before, 0.05, reversed, timeout))
     == ranges(check_release(before, after, 0.05, budgets, timeout))
-}
-
-// It's often one of the values, and may be above them all.
-fn any_timeout(edit rng: random.Rng, values: [F64]) -> Timeout {
-  Timeout(max(values[rng.below(values.size)], 0.1) * if rng.chance(0.7) { 1.0 } else { 2.0 })
 }
 
 fn recorded_anyhow(edit rng: random.Rng, values: [F64], limit: F64) -> List<F64> {
@@ -84,8 +65,9 @@ test "every timeout is counted, however it's recorded" (
   other: ModestSize,
 ) {
   var rng = random.new(seed)
-  (before, after) = (any_sample(edit rng, size), any_sample(edit rng, other))
-  (budgets, timeout) = (any_budgets(edit rng), any_timeout(edit rng, before + after))
+  grain = each(Grain.all)
+  (before, after) = (any_sample(edit rng, size, grain), any_sample(edit rng, other, grain))
+  (budgets, timeout) = (any_budgets(edit rng, grain), any_timeout(edit rng, before + after))
   check = check_release(before, after, 0.05, budgets, timeout)
   expect check.timed_out?.before == size - before.count(value => value < timeout.limit)
   expect check.timed_out?.after == other - after.count(value => value < timeout.limit)
@@ -102,8 +84,9 @@ test "a timeout that nothing reaches changes no result" (
   other: ModestSize,
 ) {
   var rng = random.new(seed)
-  (before, after) = (any_sample(edit rng, size), any_sample(edit rng, other))
-  budgets = any_budgets(edit rng)
+  grain = each(Grain.all)
+  (before, after) = (any_sample(edit rng, size, grain), any_sample(edit rng, other, grain))
+  budgets = any_budgets(edit rng, grain)
   slowest = (before + after).max() else panic("the samples aren't empty")
   check = check_release(before, after, 0.05, budgets, Timeout(slowest.nextafter(F64.infinity())))
   plain = check_release(before, after, 0.05, budgets)
@@ -117,8 +100,9 @@ test "a timeout can hide an outcome, but never makes one up" (
   other: ModestSize,
 ) {
   var rng = random.new(seed)
-  (before, after) = (any_sample(edit rng, size), any_sample(edit rng, other))
-  (budgets, timeout) = (any_budgets(edit rng), any_timeout(edit rng, before + after))
+  grain = each(Grain.all)
+  (before, after) = (any_sample(edit rng, size, grain), any_sample(edit rng, other, grain))
+  (budgets, timeout) = (any_budgets(edit rng, grain), any_timeout(edit rng, before + after))
   level = each(0.05, 0.9)
   check = check_release(before, after, level, budgets, timeout)
   finished = check_release(before, after, level, budgets)
