@@ -1,12 +1,23 @@
-// Ways to read a release check, for the tests in this folder. Samples come from
-// stats/helpers.tests.
+// Release checks that several files in this folder make, and ways to read one.
 
-import twosample { Assessment, Outcome, ReleaseCheck }
+import twosample { Assessment, Budget, Outcome, ReleaseCheck, Timeout, check_release }
+import /stats/helpers { ramp }
 
 pub const endless = F64.infinity()
 
 // Requests that never finished.
 pub fn hung(count: Size) -> List<F64> { List.filled(count, endless) }
+
+pub fn median_up_by_100(amount: F64) -> ReleaseCheck {
+  check_release(ramp(1000, 1.0), ramp(1000, 101.0), 0.05, [Budget { percentile: 50.0, amount }])
+}
+
+pub const median_by_a_fifth: List<Budget> = [Budget { percentile: 50.0, percentage: 20.0 }]
+
+// Checks 1 to 1000 against the same with these values added.
+pub fn with_more_after(more: [F64], timeout: Timeout?) -> ReleaseCheck {
+  check_release(ramp(1000, 1.0), ramp(1000, 1.0) + more, 0.05, median_by_a_fifth, timeout)
+}
 
 pub fn outcomes(check: ReleaseCheck) -> List<Outcome> {
   check.assessments.map(found => found.outcome)

@@ -2,7 +2,7 @@
 // simulated server.
 
 import random
-import twosample { Budget, ReleaseVerdict, check_release, compare }
+import twosample { Budget, check_release, compare }
 import /stats/helpers { ramp }
 import ./check_helpers { figures }
 
