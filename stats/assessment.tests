@@ -6,12 +6,18 @@ import ./timeout { Timeout }
 
 const endless = F64.infinity()
 
-fn assessed(budget: Budget, before: [F64], after: [F64], level: F64 = 0.05) -> Assessment {
-  samples = CappedSamples(before, after, none)
+fn assessed(
+  budget: Budget,
+  before: [F64],
+  after: [F64],
+  level: F64 = 0.05,
+  timeout: Timeout? = none,
+) -> Assessment {
+  samples = CappedSamples(before, after, timeout)
   assess(budget, samples.before, samples.after, level.ln())
 }
 
-// The ticket's words, in plain floats.
+// How far the percentile went in the limited direction, less the larger allowance, in plain floats.
 fn plain_excess(budget: Budget, before: F64, after: F64) -> F64 {
   went = if budget.direction == :rise { after - before } else { before - after }
   went - max(budget.amount, budget.percentage * before / 100.0)
@@ -26,25 +32,37 @@ fn is_same_end(found: F64, plain: F64) -> Bool {
   if plain.abs() > far / 100.0 { found == plain * endless } else { found.is_near(plain, 1e-6) }
 }
 
-test "both ends match a search of every corner" (seed: Int, size: ModestSize, other: ModestSize) {
+// A timed-out request took anything from the timeout up, so both of those extremes are tried.
+fn extremes(values: [F64], timeout: Timeout?) -> List<F64> {
+  given = timeout else return values
+  values.flat_map(value => if value >= given.limit { [given.limit, far] } else { [value, value] })
+}
+
+test "both ends match a search of every corner, with or without a timeout" (
+  seed: Int,
+  size: ModestSize,
+  other: ModestSize,
+) {
   var rng = random.new(seed)
-  spread = each(3, 1000)
+  (spread, other_spread, amount_step, has_timeout) =
+    each((3, 1000, 40, false), (1000, 1000, 40, false), (30, 30, 10, true))
   before = List.filled_by(size, _ => F64(rng.below(spread)))
-  after = List.filled_by(other, _ => F64(rng.below(1000)))
+  after = List.filled_by(other, _ => F64(rng.below(other_spread)))
+  timeout: Timeout? = if has_timeout { Timeout(F64(rng.between(1, spread))) } else { none }
   budget = Budget {
     percentile: F64(rng.between(0, 100)),
     direction: each(Direction.all),
-    amount: F64(rng.below(3) * 40),
+    amount: F64(rng.below(3) * amount_step),
     percentage: F64(rng.below(5) * 25),
   }
 
-  found = assessed(budget, before, after, 0.2)
+  found = assessed(budget, before, after, 0.2, timeout)
   xs = [-far] + before.sorted() + [far]
   ys = [-far] + after.sorted() + [far]
   var low = plain_excess(budget, found.before, found.after), high = low
   for row in likely_pairs(budget.percentile, size, other, 0.2.ln()) {
-    for x in xs[row.count..row.count + 2] {
-      for y in ys[row.least..row.most + 2] {
+    for x in extremes(xs[row.count..row.count + 2], timeout) {
+      for y in extremes(ys[row.least..row.most + 2], timeout) {
         low = min(low, plain_excess(budget, x, y))
         high = max(high, plain_excess(budget, x, y))
       }
@@ -88,61 +106,9 @@ test "an allowance or a shift that's too large for a float is infinite" {
   expect (leap.shift, leap.excess, leap.outcome) == (endless, endless, :over)
 }
 
-fn assessed_with(
-  limit: F64,
-  budget: Budget,
-  before: [F64],
-  after: [F64],
-  level: F64 = 0.05,
-) -> Assessment {
-  samples = CappedSamples(before, after, Timeout(limit))
-  assess(budget, samples.before, samples.after, level.ln())
-}
-
-// A timed-out request took anything from the timeout up, so both of those extremes are tried.
-test "with a timeout, both ends match a search of every corner" (
-  seed: Int,
-  size: ModestSize,
-  other: ModestSize,
-) {
-  var rng = random.new(seed)
-  before = List.filled_by(size, _ => F64(rng.below(30)))
-  after = List.filled_by(other, _ => F64(rng.below(30)))
-  limit = F64(rng.between(1, 30))
-  budget = Budget {
-    percentile: F64(rng.between(0, 100)),
-    direction: each(Direction.all),
-    amount: F64(rng.below(3) * 10),
-    percentage: F64(rng.below(5) * 25),
-  }
-
-  found = assessed_with(limit, budget, before, after, 0.2)
-  xs = [-far] + before.sorted() + [far]
-  ys = [-far] + after.sorted() + [far]
-  var low = plain_excess(budget, found.before, found.after), high = low
-  for row in likely_pairs(budget.percentile, size, other, 0.2.ln()) {
-    for x in extremes(xs, row.count, row.count + 1, limit) {
-      for y in extremes(ys, row.least, row.most + 1, limit) {
-        low = min(low, plain_excess(budget, x, y))
-        high = max(high, plain_excess(budget, x, y))
-      }
-    }
-  }
-
-  expect is_same_end(found.low, low) and is_same_end(found.high, high)
-}
-
-fn extremes(values: [F64], first: Int, last: Int, limit: F64) -> List<F64> {
-  values[first..last + 1].flat_map(value => if value >= limit {
-    [limit, far]
-  } else {
-    [value, value]
-  })
-}
-
 test "a percentile that timed out in both samples is unclear, though its excess isn't above zero" {
   budget = Budget { percentile: 90.0, direction: each(Direction.all), percentage: each(0.0, 10.0) }
-  found = assessed_with(500.0, budget, ramp(1000), ramp(1000, 0.0, 9.0))
+  found = assessed(budget, ramp(1000), ramp(1000, 0.0, 9.0), timeout: Timeout(500.0))
   expect (found.before, found.after, found.shift) == (500.0, 500.0, 0.0)
   expect (found.low, found.high, found.outcome) == (-endless, endless, :unclear)
 }
@@ -150,10 +116,10 @@ test "a percentile that timed out in both samples is unclear, though its excess 
 test "a percentile that timed out in one sample still bounds the excess on one side" {
   (fast, slow) = (ramp(1000), ramp(1000, 5000.0))
   rise = Budget { percentile: 50.0, amount: 100.0 }
-  worse = assessed_with(2000.0, rise, fast, slow)
+  worse = assessed(rise, fast, slow, timeout: Timeout(2000.0))
   expect worse.outcome == :over and 1300.0 < worse.low < 1401.0 and worse.high == endless
 
-  better = assessed_with(2000.0, rise, slow, fast)
+  better = assessed(rise, slow, fast, timeout: Timeout(2000.0))
   expect better.outcome == :within and better.low == -endless and -1601.0 < better.high < -1500.0
 }
 
@@ -162,6 +128,6 @@ test "a rise to a timeout is never within, however large the allowance or lax th
   b: SmallSample,
 ) {
   budget = Budget { percentile: each(0.0, 30.0, 50.0, 100.0), amount: 1e9 }
-  found = assessed_with(4.0, budget, floats(a), floats(b), each(0.05, 1.0 - 1e-16))
+  found = assessed(budget, floats(a), floats(b), each(0.05, 1.0 - 1e-16), timeout: Timeout(4.0))
   expect found.after < 4.0 or found.outcome == :unclear
 }

@@ -24,7 +24,7 @@ test "the estimate is near the exact count, however the values tie" (seed: Int) 
   expect is_near_exact(copies, size, 1.0 + 5.0 * rng.float())
 }
 
-test "so it is where strides stand for many counts, whether or not one term is most of the sum" {
+test "strides keep the estimate near the exact count, whether or not one term is most of the sum" {
   set_time_limit(120s)
   copies: List<Int> = each([50_000, 50_000], [400, 400, 400, 400], [1, 60_000, 2, 40_000])
   expect is_near_exact(copies, copies.sum() / 2, each(2.0, 11.0))

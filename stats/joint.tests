@@ -24,7 +24,7 @@ test "the share is what running the tests on every deal gives, however seven val
   for copies in tie_patterns(7) { expect matches_every_deal(copies, size) }
 }
 
-test "so it is for larger pools, where the tests disagree more" {
+test "the share is what every deal gives in larger pools, where the tests disagree more" {
   set_time_limit(120s)
   expect matches_every_deal(List.filled(10, 1), 5)
   expect matches_every_deal([1, 3, 5, 3, 2], 6)

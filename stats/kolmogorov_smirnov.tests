@@ -152,7 +152,9 @@ test "dealing any one run at once gives the same share" (a: SmallSample, b: Smal
   }
 }
 
-test "so it does with hundreds of values outside the tie, far into the tail" (seed: Int) {
+test "dealing a tie at once keeps the share, with hundreds of values outside it and far into the tail" (
+  seed: Int,
+) {
   set_time_limit(120s)
   var rng = random.new(seed)
   rare = List.filled_by(rng.between(1, 200), _ => Counts { before: rng.below(2), after: 1 })

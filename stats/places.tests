@@ -36,12 +36,12 @@ test "the true pair is missed no more often than the level" (
   }
 }
 
-test "so it is for the smallest samples, at any percentile" {
+test "the smallest samples miss the true pair no more often than the level, at any percentile" {
   percentile = each(0.0, 1e-300, 1.0, 25.0, 50.0, 99.9, 100.0 - 1e-13, 100.0)
   expect share_used(percentile, each(1..6), each(1..6), each(0.5, 0.25, 0.05).ln()) <= 1.0
 }
 
-test "so it is at a level too small for a float" {
+test "the true pair is missed no more often than a level that's too small for a float" {
   expect 0.1 < share_used(50.0, 1500, 1200, -750.0) <= 1.0
 }
 

@@ -101,7 +101,9 @@ test "wherever a large tie lies, a deal is neither called too rare nor missed" (
   expect_true_to_the_deals(pool_around(edit rng, tied, others))
 }
 
-test "so it is in larger pools, with more values outside the tie" (seed: Int) {
+test "with hundreds of values outside a large tie, a deal is neither called too rare nor missed" (
+  seed: Int,
+) {
   set_time_limit(120s)
   var rng = random.new(seed)
   (tied, others) = (any_size(edit rng, 100, 50_000), any_size(edit rng, 100, 500))
