@@ -10,7 +10,6 @@ import ./curves { Counts, Curves, lead }
 import ./halves
 import ./interleavings { Interleavings, a_swap_keeps_the_interleavings }
 import ./probability { Chance, Probability }
-import ./runs { run_from_front }
 import ./spans { spans_of }
 
 // The bridge merges neighboring values into about this many squares, since finding their
@@ -77,7 +76,7 @@ fn approximate_probability(interleavings: Interleavings, statistic: F64) -> Prob
 pub fn has_large_tie(interleavings: Interleavings) -> Bool {
   large = max(4, interleavings.sizes.before.ceil_div(100))
   for index in 0..interleavings.stops.size {
-    if run_from_front(interleavings, index).tied >= large { return true }
+    if interleavings.run_from_front(index).tied >= large { return true }
   }
 
   false
@@ -112,10 +111,10 @@ fn share_by_bridge(interleavings: Interleavings, statistic: F64) -> Chance {
 // bridge doesn't. The numbers here were chosen against the true false alarm rates of tied pools.
 pub fn least_trusted(interleavings: Interleavings) -> Chance {
   sizes = interleavings.sizes
-  last_stop = run_from_front(interleavings, interleavings.stops.size - 1).dealt
+  last_stop = interleavings.run_from_front(interleavings.stops.size - 1).dealt
   var roughest = 0.0
   for index, stop in interleavings.stops {
-    tied = run_from_front(interleavings, index).tied
+    tied = interleavings.run_from_front(index).tied
     if tied == 1 { continue }
 
     // A tie at the top has no term, but leaves the statistic to the values below it.

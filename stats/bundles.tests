@@ -11,7 +11,7 @@ fn is_near_exact(copies: [Int], size: Int, threshold: F64) -> Bool {
   exact = halves.share_adding_up_to(pool, threshold, (seen, tied) => ad.term(sizes, seen, tied))
     else panic("there are few runs")
 
-  all = List.filled_by(copies.size, i => runs.run_from_front(pool, i))
+  all = List.filled_by(copies.size, i => pool.run_from_front(i))
   estimate =
     share_adding_up_to(all, sizes, threshold, (i, _, end) => ad.term(sizes, end, copies[i]))
   (estimate / margin).is_near(exact.value, 0.08 * exact.value + 1e-9)

@@ -25,14 +25,14 @@ pub fn share_adding_up_to(
 
   var fronts: List<Partial> = [Partial {}]
   for index in 0..split {
-    run = runs.run_from_front(interleavings, index)
+    run = interleavings.run_from_front(index)
     fronts = extended(fronts, run, sizes)
     add_terms(edit fronts, interleavings.stops[index], seen => term(seen, run.tied))
   }
 
   var backs: List<Partial> = [Partial {}]
   for index in reverse split..interleavings.stops.size {
-    run = runs.run_from_back(interleavings, index)
+    run = interleavings.run_from_back(index)
     add_terms(edit backs, run.dealt, unseen => term(sizes.minus(unseen), run.tied))
     backs = extended(backs, run, sizes)
   }
@@ -46,8 +46,8 @@ fn plan_split(interleavings: Interleavings) -> Int? {
   var fronts = Map.of_pairs([(0, 1)]), backs = Map.of_pairs([(0, 1)])
   var front_end = 0, back_start = interleavings.stops.size, listed = 0
   while front_end < back_start {
-    front_run = runs.run_from_front(interleavings, front_end)
-    back_run = runs.run_from_back(interleavings, back_start - 1)
+    front_run = interleavings.run_from_front(front_end)
+    back_run = interleavings.run_from_back(back_start - 1)
     front_count = runs.count_when_extended(fronts, front_run, sizes)
     back_count = runs.count_when_extended(backs, back_run, sizes)
     listed += min(front_count, back_count)

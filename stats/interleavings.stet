@@ -31,6 +31,25 @@ fn smaller_first(sizes: Counts) -> Counts {
   Counts { before: min(sizes.before, sizes.after), after: max(sizes.before, sizes.after) }
 }
 
+pub fn Interleavings.run_from_front(self, index: Int) -> Run {
+  start = if index == 0 { 0 } else { @stops[index - 1] }
+  Run { dealt: start, tied: @stops[index] - start }
+}
+
+pub fn Interleavings.run_from_back(self, index: Int) -> Run {
+  Run { dealt: @sizes.total() - @stops[index], tied: @run_from_front(index).tied }
+}
+
+pub fn Interleavings.longest_run(self) -> Run {
+  var longest = @run_from_front(0)
+  for index in 1..@stops.size {
+    run = @run_from_front(index)
+    if run.tied > longest.tied { longest = run }
+  }
+
+  longest
+}
+
 // Returns the share of the interleavings that are extreme at one stop or more. At each stop, the
 // counts that aren't extreme have to be next to each other. One of the runs can be dealt
 // `at_once`, which changes only the rounding. The time taken then goes by the values outside it.

@@ -32,7 +32,7 @@ pub fn share_significant(interleavings: Interleavings, level: F64) -> Chance? {
 
   var deals: List<Partial> = [Partial {}]
   for index in 0..interleavings.stops.size {
-    deals = extended(deals, runs.run_from_front(interleavings, index), interleavings.sizes)
+    deals = extended(deals, interleavings.run_from_front(index), interleavings.sizes)
   }
 
   shares = shares_of(deals)
@@ -55,7 +55,7 @@ pub fn share_significant(interleavings: Interleavings, level: F64) -> Chance? {
 fn can_list(interleavings: Interleavings) -> Bool {
   var tally = Map.of_pairs([(0, 1)]), listed = 0
   for index in 0..interleavings.stops.size {
-    run = runs.run_from_front(interleavings, index)
+    run = interleavings.run_from_front(index)
     listed += runs.count_when_extended(tally, run, interleavings.sizes)
     if listed > max_partials { return false }
     tally = runs.extended_tally(tally, run, interleavings.sizes)

@@ -5,7 +5,7 @@ import ./curves { Counts, Curves, lead }
 import ./fraction { Fraction }
 import ./interleavings { Interleavings, a_swap_keeps_the_interleavings }
 import ./probability { Probability }
-import ./runs { Run, longest_run }
+import ./runs { Run }
 
 // The exact count takes time in proportion to the product of the sizes, at worst.
 const max_exact_product = 10_000 * 10_000
@@ -51,7 +51,7 @@ fn probability_of(interleavings: Interleavings, largest_lead: Int) -> Probabilit
     return exact_probability(interleavings, largest_lead)
   }
 
-  tie = longest_run(interleavings)
+  tie = interleavings.longest_run()
   if before + after - tie.tied <= max_outside_tie {
     exact_probability(interleavings, largest_lead, at_once: tie)
   } else {

@@ -2,7 +2,6 @@ import math
 import random
 import ./helpers { SmallSample, binomial, curves_of, floats, height, plain_probability, ramp }
 import ./probability { Method }
-import ./runs { run_from_front }
 
 test "the gap is in lowest terms, and is placed where it's first reached" {
   found = run(curves_of([1.0, 2.0, 5.0, 6.0], [3.0, 4.0, 7.0, 8.0]))
@@ -146,7 +145,7 @@ test "dealing any one run at once gives the same share" (a: SmallSample, b: Smal
   interleavings = Interleavings(curves_of(floats(a), floats(b)))
   for index in 0..interleavings.stops.size {
     for largest_lead in 0..=a.size * b.size {
-      expect exact_probability(interleavings, largest_lead, run_from_front(interleavings, index))
+      expect exact_probability(interleavings, largest_lead, interleavings.run_from_front(index))
         == exact_probability(interleavings, largest_lead)
     }
   }
@@ -162,7 +161,7 @@ test "dealing a tie at once keeps the share, with hundreds of values outside it 
   pool = RarePool { sizes, rare, below: rng.between(0, rare.size) }
   interleavings = Interleavings(pool.curves())
   largest_lead = pool.largest_lead()
-  at_once = exact_probability(interleavings, largest_lead, longest_run(interleavings))
+  at_once = exact_probability(interleavings, largest_lead, interleavings.longest_run())
   expect (at_once.value / exact_probability(interleavings, largest_lead).value).is_near(1.0, 1e-12)
 }
 

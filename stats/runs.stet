@@ -2,30 +2,9 @@
 
 import math
 import ./curves { Counts }
-import ./interleavings { Interleavings }
 
 // A run of tied values, and how many values have been dealt on the way to it.
 pub data Run { dealt: Int, tied: Int }
-
-pub fn run_from_front(interleavings: Interleavings, index: Int) -> Run {
-  start = if index == 0 { 0 } else { interleavings.stops[index - 1] }
-  Run { dealt: start, tied: interleavings.stops[index] - start }
-}
-
-pub fn run_from_back(interleavings: Interleavings, index: Int) -> Run {
-  dealt = interleavings.sizes.total() - interleavings.stops[index]
-  Run { dealt, tied: run_from_front(interleavings, index).tied }
-}
-
-pub fn longest_run(interleavings: Interleavings) -> Run {
-  var longest = run_from_front(interleavings, 0)
-  for index in 1..interleavings.stops.size {
-    run = run_from_front(interleavings, index)
-    if run.tied > longest.tied { longest = run }
-  }
-
-  longest
-}
 
 // The least and the most that `before` can grow to in this run, without overfilling either sample.
 pub fn Run.outcomes(self, before: Int, sizes: Counts) -> (Int, Int) {
