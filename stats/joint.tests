@@ -1,3 +1,4 @@
+import ./curves { Counts }
 import ./helpers { binomial, curves_of, tie_patterns, tied_deals }
 import ./kolmogorov_smirnov as ks
 

@@ -36,33 +36,3 @@ fn Run.odds_of_more(self, taken: Int, room: Counts) -> F64 {
   left = @tied - taken
   F64(left) * F64(room.before - taken) / (F64(taken + 1) * F64(room.after - left + 1))
 }
-
-// How many partial deals there are with each value of `before`.
-type Tally = Map<Int, Int>
-
-pub fn count_when_extended(tally: Tally, run: Run, sizes: Counts) -> Int {
-  var total = 0
-  for before, count in tally {
-    (least, most) = run.outcomes(before, sizes)
-    total += count * (most - least + 1)
-  }
-
-  total
-}
-
-pub fn extended_tally(tally: Tally, run: Run, sizes: Counts) -> Tally {
-  var longer = Tally()
-  for before, count in tally {
-    (least, most) = run.outcomes(before, sizes)
-    for outcome in least..=most { longer.get_or_insert(outcome, 0) += count }
-  }
-
-  longer
-}
-
-// The log of "n choose k", for each k from 0 to `last`.
-pub fn log_binomials(n: Int, last: Int) -> List<F64> {
-  var logs: List<F64> = [0.0]
-  for k in 1..=last { logs.push(logs[k - 1] + (F64(n - k + 1) / F64(k)).ln()) }
-  logs
-}
