@@ -109,6 +109,9 @@ fn deviation(values: Int, room: Counts) -> F64 {
 
 // The counts that a run can end with, and their chances. It leaves out those that are so far from
 // the mean that their chances are far below `least_share`.
+//
+// `Run.chances` has more digits, but must step through every count, and here there can be millions.
+// The logs of factorials go straight to the few that are kept, with enough digits for an estimate.
 fn outcomes_of(run: Run, start: Counts, sizes: Counts, usual_stride: Int) -> List<(Counts, F64)> {
   room = sizes.minus(start)
   mean = start.before + run.tied * room.before / room.total()

@@ -44,3 +44,13 @@ test "a run's outcomes have all the chance between them, however full a sample i
     expect math.sum_of(outcomes, ((_, chance)) => chance).is_near(1.0, 1e-12)
   }
 }
+
+test "with no stride, a run's outcomes have the chances that an exact count gives them" {
+  (sizes, run) = (Counts { before: 700, after: 1300 }, Run { dealt: 1000, tied: each(1, 30, 900) })
+  before = each(0, 350, 700)
+  (least, _) = run.outcomes(before, sizes)
+  exact = run.chances(before, sizes)
+  for (end, chance) in outcomes_of(run, Counts { before, after: 1000 - before }, sizes, 1) {
+    expect (chance / exact[end.before - least]).is_near(1.0, 1e-9)
+  }
+}

@@ -4,7 +4,7 @@
 
 import ./curves { Counts }
 import ./interleavings { Interleavings }
-import ./partials { Partial, Tally, extended, log_all_ways, undealt }
+import ./partials { Partial, Tally, extended, log_all_ways, rescore, undealt }
 import ./probability { Probability }
 
 // The most partial deals to list. It's enough for any 40 values.
@@ -26,19 +26,16 @@ pub fn share_adding_up_to(
   var fronts = undealt(0.0)
   for index in 0..split {
     run = interleavings.run_from_front(index)
-    fronts = extended(fronts, run, sizes, (sum, seen) => sum + term(seen, run.tied))
+    fronts = extended(fronts, run, sizes)
+    rescore(edit fronts, interleavings.stops[index], (sum, seen) => sum + term(seen, run.tied))
   }
 
   // From the back, a run's end comes first, so its term is added before it's dealt.
   var backs = undealt(0.0)
   for index in reverse split..interleavings.stops.size {
     run = interleavings.run_from_back(index)
-    for edit back in backs {
-      unseen = Counts { before: back.before, after: run.dealt - back.before }
-      back.score += term(sizes.minus(unseen), run.tied)
-    }
-
-    backs = extended(backs, run, sizes, (sum, _) => sum)
+    rescore(edit backs, run.dealt, (sum, unseen) => sum + term(sizes.minus(unseen), run.tied))
+    backs = extended(backs, run, sizes)
   }
 
   interleavings.exact(share_of_pairs(fronts, backs, sizes, threshold))

@@ -51,17 +51,32 @@ pub fn Interleavings.longest_run(self) -> Run {
 }
 
 // Returns the share of the interleavings that are extreme at one stop or more. At each stop, the
-// counts that aren't extreme have to be next to each other. One of the runs can be dealt
-// `at_once`, which changes only the rounding. The time taken then goes by the values outside it.
-pub fn Interleavings.share_reaching(
+// counts that aren't extreme have to be next to each other.
+pub fn Interleavings.share_reaching(self, is_extreme: pure fn(Counts) -> Bool) -> Probability {
+  @share_when_dealt(is_extreme, (edit deal, run) => deal.advance_through(run))
+}
+
+// The same share, in a time that goes by the values outside this tie, however long it is. It rounds
+// differently, so using it where `share_reaching` will do would change the last digits of answers.
+pub fn Interleavings.share_reaching_around(
+  self,
+  tie: Run,
+  is_extreme: pure fn(Counts) -> Bool,
+) -> Probability {
+  @share_when_dealt(is_extreme, (edit deal, run) => {
+    if run == tie { deal.leap_over(run) } else { deal.advance_through(run) }
+  })
+}
+
+fn Interleavings.share_when_dealt(
   self,
   is_extreme: pure fn(Counts) -> Bool,
-  at_once: Run? = none,
+  deal_run: pure fn(edit Deal, Run),
 ) -> Probability {
   var deal = Deal(@sizes), reached = 0.0
   for stop in @stops {
-    if at_once is some(run) and run.dealt == deal.dealt { deal.advance_over(run) }
-    for _ in deal.dealt..stop { deal.advance() }
+    run = Run { dealt: deal.dealt, tied: stop - deal.dealt }
+    deal_run(edit deal, run)
     reached += deal.remove_extremes(is_extreme)
     if deal.low > deal.high { return @exact(1.0) }
   }
@@ -113,8 +128,13 @@ fn Deal.advance(edit self) {
   @low = max(@low, @dealt - @sizes.after)
 }
 
-// Deals the whole of the run that comes next.
-fn Deal.advance_over(edit self, run: Run) {
+// Deals the run that comes next a value at a time, which is the faster way for a short one.
+fn Deal.advance_through(edit self, run: Run) {
+  for _ in run.dealt..run.dealt + run.tied { @advance() }
+}
+
+// Deals the run that comes next all at once.
+fn Deal.leap_over(edit self, run: Run) {
   var shares = List.filled(@shares.size, 0.0)
   for before in @low..=@high {
     (least, _) = run.outcomes(before, @sizes)

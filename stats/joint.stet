@@ -5,7 +5,7 @@ import math
 import ./anderson_darling as ad
 import ./curves { lead }
 import ./interleavings { Interleavings }
-import ./partials { Partial, Tally, extended, undealt }
+import ./partials { Partial, Tally, extended, rescore, undealt }
 import ./probability { Chance }
 import ./weighted_gap
 
@@ -27,7 +27,8 @@ pub fn share_significant(interleavings: Interleavings, level: F64) -> Chance? {
   var deals = undealt(Statistics {})
   for index in 0..interleavings.stops.size {
     run = interleavings.run_from_front(index)
-    deals = extended(deals, run, sizes, (so_far, seen) => Statistics {
+    deals = extended(deals, run, sizes)
+    rescore(edit deals, interleavings.stops[index], (so_far, seen) => Statistics {
       largest: max(so_far.largest, F64(lead(sizes, seen).abs())),
       summed: so_far.summed + ad.term(sizes, seen, run.tied),
       weighted: max(so_far.weighted, weighted_gap.log_ratio(sizes, seen)),

@@ -5,7 +5,6 @@ import ./curves { Counts, Curves, lead }
 import ./fraction { Fraction }
 import ./interleavings { Interleavings, a_swap_keeps_the_interleavings }
 import ./probability { Probability }
-import ./runs { Run }
 
 // The exact count takes time in proportion to the product of the sizes, at worst.
 const max_exact_product = 10_000 * 10_000
@@ -46,26 +45,22 @@ fn widest_step(curves: Curves) -> Int {
 }
 
 fn probability_of(interleavings: Interleavings, largest_lead: Int) -> Probability {
-  Counts { before, after } = interleavings.sizes
-  if before * after <= max_exact_product or min(before, after) <= always_exact_size {
-    return exact_probability(interleavings, largest_lead)
+  sizes = interleavings.sizes
+  if sizes.before * sizes.after <= max_exact_product
+      or min(sizes.before, sizes.after) <= always_exact_size {
+    return interleavings.share_reaching(seen => is_as_wide(sizes, seen, largest_lead))
   }
 
   tie = interleavings.longest_run()
-  if before + after - tie.tied <= max_outside_tie {
-    exact_probability(interleavings, largest_lead, at_once: tie)
-  } else {
-    approximate_probability(interleavings.sizes, largest_lead)
+  if sizes.total() - tie.tied <= max_outside_tie {
+    return interleavings.share_reaching_around(tie, seen => is_as_wide(sizes, seen, largest_lead))
   }
+
+  approximate_probability(sizes, largest_lead)
 }
 
-fn exact_probability(
-  interleavings: Interleavings,
-  largest_lead: Int,
-  at_once: Run? = none,
-) -> Probability {
-  sizes = interleavings.sizes
-  interleavings.share_reaching(seen => lead(sizes, seen).abs() >= largest_lead, at_once)
+fn is_as_wide(sizes: Counts, seen: Counts, largest_lead: Int) -> Bool {
+  lead(sizes, seen).abs() >= largest_lead
 }
 
 // This ignores ties, which can only make the true probability smaller.

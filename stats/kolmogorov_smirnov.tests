@@ -2,6 +2,7 @@ import math
 import random
 import ./helpers { SmallSample, binomial, curves_of, floats, height, plain_probability, ramp }
 import ./probability { Method }
+import ./runs { Run }
 
 test "the gap is in lowest terms, and is placed where it's first reached" {
   found = run(curves_of([1.0, 2.0, 5.0, 6.0], [3.0, 4.0, 7.0, 8.0]))
@@ -54,7 +55,7 @@ test "the approximation is close to the exact probability, and errs on the large
   curves = curves_of(ramp(small), ramp(large, 0.5))
   largest_lead =
     small * (1.36 * (F64(large) * F64(small + large) / F64(small)).sqrt()).to_int_clamped()
-  exact = exact_probability(Interleavings(curves), largest_lead)
+  exact = Interleavings(curves).share_reaching(seen => is_as_wide(curves.sizes, seen, largest_lead))
   expect 1.0 <= approximate_probability(curves.sizes, largest_lead).value / exact.value <= most
 }
 
@@ -141,12 +142,26 @@ test "around a huge tie, the probability is what listing every deal of the rest 
   expect found.method == :exact
 }
 
+// The share with this run dealt at once, and with every value dealt singly.
+fn both_ways(
+  interleavings: Interleavings,
+  tie: Run,
+  largest_lead: Int,
+) -> (Probability, Probability) {
+  sizes = interleavings.sizes
+  (
+    interleavings.share_reaching_around(tie, seen => is_as_wide(sizes, seen, largest_lead)),
+    interleavings.share_reaching(seen => is_as_wide(sizes, seen, largest_lead)),
+  )
+}
+
 test "dealing any one run at once gives the same share" (a: SmallSample, b: SmallSample) {
   interleavings = Interleavings(curves_of(floats(a), floats(b)))
   for index in 0..interleavings.stops.size {
     for largest_lead in 0..=a.size * b.size {
-      expect exact_probability(interleavings, largest_lead, interleavings.run_from_front(index))
-        == exact_probability(interleavings, largest_lead)
+      (at_once, singly) =
+        both_ways(interleavings, interleavings.run_from_front(index), largest_lead)
+      expect at_once == singly
     }
   }
 }
@@ -160,9 +175,8 @@ test "dealing a tie at once keeps the share, with hundreds of values outside it 
   sizes = Counts { before: rng.between(201, 1000), after: rng.between(201, 3000) }
   pool = RarePool { sizes, rare, below: rng.between(0, rare.size) }
   interleavings = Interleavings(pool.curves())
-  largest_lead = pool.largest_lead()
-  at_once = exact_probability(interleavings, largest_lead, interleavings.longest_run())
-  expect (at_once.value / exact_probability(interleavings, largest_lead).value).is_near(1.0, 1e-12)
+  (at_once, singly) = both_ways(interleavings, interleavings.longest_run(), pool.largest_lead())
+  expect (at_once.value / singly.value).is_near(1.0, 1e-12)
 }
 
 // These shares were worked out in whole numbers.

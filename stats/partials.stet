@@ -13,27 +13,36 @@ pub fn undealt<Score: Plain>(score: Score) -> List<Partial<Score>> {
   [Partial { before: 0, log_ways: 0.0, score }]
 }
 
-// Every way to go on through this run. `rescore` is given a score, and the counts at the run's end.
+// Every way to go on through this run. Each keeps the score that it had.
 pub fn extended<Score: Plain>(
   partials: [Partial<Score>],
   run: Run,
   sizes: Counts,
-  rescore: pure fn(Score, Counts) -> Score,
 ) -> List<Partial<Score>> {
   log_choices = log_binomials(run.tied, min(run.tied, sizes.before))
   var longer = List<Partial<Score>>()
   for partial in partials {
     (least, most) = run.outcomes(partial.before, sizes)
     for before in least..=most {
-      longer.push(Partial {
-        before,
-        log_ways: partial.log_ways + log_choices[before - partial.before],
-        score: rescore(partial.score, Counts { before, after: run.dealt + run.tied - before }),
-      })
+      log_ways = partial.log_ways + log_choices[before - partial.before]
+      longer.push(Partial { before, log_ways, score: partial.score })
     }
   }
 
   longer
+}
+
+// `next` is given a partial deal's score, and how it shared out the values that are dealt. Doing
+// this as part of `extended` took about 50% longer.
+pub fn rescore<Score: Plain>(
+  edit partials: [Partial<Score>],
+  dealt: Int,
+  next: pure fn(Score, Counts) -> Score,
+) {
+  for edit partial in partials {
+    counts = Counts { before: partial.before, after: dealt - partial.before }
+    partial.score = next(partial.score, counts)
+  }
 }
 
 // The log of how many interleavings there are in all.

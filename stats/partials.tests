@@ -11,7 +11,7 @@ test "a tally foresees each list's size, and the last list has every interleavin
   var tally = Tally.undealt(), partials = undealt(0)
   for index in 0..interleavings.stops.size {
     run = interleavings.run_from_front(index)
-    partials = extended(partials, run, sizes, (score, _) => score)
+    partials = extended(partials, run, sizes)
     expect tally.size_when_extended(run, sizes) == partials.size
     tally = tally.extended(run, sizes)
   }

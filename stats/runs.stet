@@ -13,7 +13,8 @@ pub fn Run.outcomes(self, before: Int, sizes: Counts) -> (Int, Int) {
 
 // The chance of each of those outcomes, from the least to the most. Going outward from the
 // likeliest by the ratios of neighbors can't overflow, and keeps the digits that the logs of huge
-// factorials would lose.
+// factorials would lose. An exact probability needs those digits, so this can't give way to
+// `outcomes_of` in bundles.stet, which gets the same chances from such logs.
 pub fn Run.chances(self, before: Int, sizes: Counts) -> List<F64> {
   (least, most) = @outcomes(before, sizes)
   room = sizes.minus(Counts { before, after: @dealt - before })
