@@ -1,28 +1,15 @@
 import math
 import random
-import ./helpers { SmallSample, all_deals, curves_of, floats, height, plain_probability, ramp }
+import ./helpers { SmallSample, curves_of, floats, plain_anderson_darling, plain_probability, ramp }
 import ./search { turning_point }
-
-// The integral of (F - G)^2 / (H * (1 - H)) over the pooled curve H, times m * n / (m + n).
-fn plain_statistic(before: [F64], after: [F64]) -> F64 {
-  pooled = before + after
-  var sum = 0.0
-  for x in pooled {
-    h = height(pooled, x)
-    if h < 1.0 {
-      sum += (height(before, x) - height(after, x)).powi(2) / (h * (1.0 - h))
-    }
-  }
-
-  sum * F64(before.size * after.size) / F64(pooled.size * pooled.size)
-}
 
 expect run(curves_of([1.0, 2.0], [3.0, 4.0])).statistic.is_near(5.0 / 3.0, 1e-15)
 expect run(curves_of([1.0, 1.0], [1.0])).probability.value == 1.0
 
 test "the statistic is the integral that defines it" (a: SmallSample, b: SmallSample) {
   (before, after) = (floats(a), floats(b))
-  expect statistic_of(curves_of(before, after)).is_near(plain_statistic(before, after), 1e-13)
+  expect statistic_of(curves_of(before, after))
+    .is_near(plain_anderson_darling(before, after), 1e-13)
 }
 
 test "without ties, the limit has the percentage points of Marsaglia and Marsaglia (2004)" {
@@ -32,20 +19,12 @@ test "without ties, the limit has the percentage points of Marsaglia and Marsagl
   }
 }
 
-test "with only two values, the limit is the chi-squared test of a 2 by 2 table" {
-  before = List.filled(910, 0.0) + List.filled(90, 1.0)
-  after = List.filled(880, 0.0) + List.filled(120, 1.0)
-  chi_squared = 1999.0 * (910.0 * 120.0 - 880.0 * 90.0).powi(2) / (1e6 * 1790.0 * 210.0)
-
-  curves = curves_of(before, after)
-  found = bridge.upper_tail(squares_of(Interleavings(curves)), statistic_of(curves))
-  expect found.is_near((chi_squared / 2.0).sqrt().erfc(), 1e-10)
-}
-
 test "the probability is what listing every deal gives" (a: SmallSample, b: SmallSample) {
   (before, after) = (floats(a), floats(b))
-  expect run(curves_of(before, after)).probability
-    == Probability { value: plain_probability(before, after, plain_statistic), method: :exact }
+  expect run(curves_of(before, after)).probability == Probability {
+    value: plain_probability(before, after, plain_anderson_darling),
+    method: :exact,
+  }
 }
 
 test "only two ways to deal 20 and 20 keep the samples apart" {
@@ -71,19 +50,6 @@ test "near the usual levels, the approximation is within a fifth of the exact pr
     exact = exact_probability(interleavings, statistic) else panic("these sizes are small")
     expect (approximate_probability(interleavings, statistic).value / exact.value).is_near(1.0, 0.2)
   }
-}
-
-test "the mean and the variance are those of every deal" (a: SmallSample, b: SmallSample) {
-  // The variance's formula needs four values, and the approximation always has over 40.
-  (before, after) = (floats(a) + [2.0], floats(b) + [5.0])
-  statistics = all_deals(before + after, before.size).map(((x, y)) => plain_statistic(x, y))
-  mean = math.sum(statistics) / F64(statistics.size)
-  variance = math.sum_of(statistics, x => (x - mean).powi(2)) / F64(statistics.size)
-
-  interleavings = Interleavings(curves_of(before, after))
-  moments = bridge.moments(squares_of(interleavings))
-  expect moments.mean.is_near(mean, 1e-12)
-  expect variance_over_deals(interleavings.sizes, moments).is_near(variance, 1e-12)
 }
 
 // The chance of a statistic this large, for pools too large to count exactly. `short[i][j]` is the
@@ -161,12 +127,7 @@ test "more interleavings than a float can hold are still counted" {
   expect (approximate_probability(interleavings, 2.0).value / exact.value).is_near(1.1, 0.03)
 }
 
-test "merging the squares leaves none out" {
-  untied = Interleavings.untied(Counts { before: 5000, after: each(5000, 5007) })
-  expect bridge.moments(squares_of(untied)).mean.is_near(1.0, 1e-12)
-}
-
-// The pools from here on are large enough for their squares to be merged.
+// These pools are large enough for their squares to be merged.
 test "once a sample dwarfs the other, more of it hardly changes the probability" (seed: Int) {
   set_time_limit(120s)
   var rng = random.new(seed)

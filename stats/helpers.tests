@@ -79,3 +79,17 @@ pub fn plain_probability(before: [F64], after: [F64], statistic: fn([F64], [F64]
 pub fn height(values: [F64], x: F64) -> F64 {
   F64(values.count(value => value <= x)) / F64(values.size)
 }
+
+// The integral of (F - G)^2 / (H * (1 - H)) over the pooled curve H, times m * n / (m + n).
+pub fn plain_anderson_darling(before: [F64], after: [F64]) -> F64 {
+  pooled = before + after
+  var sum = 0.0
+  for x in pooled {
+    h = height(pooled, x)
+    if h < 1.0 {
+      sum += (height(before, x) - height(after, x)).powi(2) / (h * (1.0 - h))
+    }
+  }
+
+  sum * F64(before.size * after.size) / F64(pooled.size * pooled.size)
+}

@@ -2,6 +2,7 @@
 // about twice as many false alarms as the caller allowed.
 
 import ./anderson_darling as ad
+import ./fitted_bridge { least_trusted }
 import ./interleavings { Interleavings }
 import ./joint
 import ./probability { Chance, Probability }
@@ -33,7 +34,7 @@ pub fn combined_probability(
     :exact => summed.value
     // Beside a large tie, the approximation errs on the large side.
     :approximate if ad.has_large_tie(interleavings) => summed.value
-    :approximate => max(summed.value, ad.least_trusted(interleavings))
+    :approximate => max(summed.value, least_trusted(interleavings))
   }
 
   least = min(min(largest.value, trusted), weighted.value)
