@@ -15,6 +15,10 @@ import ./spans { spans_of }
 // Statistics that differ by less than this share are taken to be equal but for rounding.
 const rounding_allowance = 1e-12
 
+// The same for a sum of spans. Many deals can have just the observed statistic, and a span of
+// millions of terms rounds by more than `rounding_allowance`.
+const span_rounding_allowance = 1e-10
+
 pub data AndersonDarling {
   // A², as in equation 6 of Scholz and Stephens (1987). It's about 1 on average if nothing changed.
   statistic: F64,
@@ -57,31 +61,42 @@ fn exact_probability(interleavings: Interleavings, statistic: F64) -> Probabilit
   halves.share_adding_up_to(interleavings, threshold, (seen, tied) => term(sizes, seen, tied))
 }
 
+// The two ways to approximate a probability, where there are too many deals to count.
+type Approximation = bundles | bridge
+
+// One value beyond a tie can add the tie's size, over the smaller sample's, to the statistic. A
+// Brownian bridge has no such jumps, so beside a large tie it can be wrong by any factor.
+fn approximation_for(interleavings: Interleavings) -> Approximation {
+  large_tie = max(4, interleavings.sizes.before.ceil_div(100))
+  if interleavings.longest_run().tied >= large_tie { :bundles } else { :bridge }
+}
+
 fn approximate_probability(interleavings: Interleavings, statistic: F64) -> Probability {
-  value = if has_large_tie(interleavings) {
-    share_by_bundles(interleavings, statistic)
-  } else {
-    share_by_bridge(interleavings, statistic)
+  value = match approximation_for(interleavings) {
+    :bundles => share_by_bundles(interleavings, statistic)
+    :bridge => share_by_bridge(interleavings, statistic)
   }
 
   Probability { value, method: :approximate }
 }
 
-// One value beyond a tie can add the tie's size, over the smaller sample's, to the statistic. A
-// Brownian bridge has no such jumps, so beside a large tie it can be wrong by any factor.
-pub fn has_large_tie(interleavings: Interleavings) -> Bool {
-  large = max(4, interleavings.sizes.before.ceil_div(100))
-  for index in 0..interleavings.stops.size {
-    if interleavings.run_from_front(index).tied >= large { return true }
+// The value that a verdict may go by, for a probability that `run` gave for this pool.
+pub fn trusted_value(interleavings: Interleavings, probability: Probability) -> Chance {
+  claim result >= probability.value
+  claim if probability.method == :exact or approximation_for(interleavings) == :bundles {
+    result == probability.value
   }
 
-  false
+  if probability.method == :exact { return probability.value }
+  match approximation_for(interleavings) {
+    // This one errs on the large side.
+    :bundles => probability.value
+    :bridge => max(probability.value, least_trusted(interleavings))
+  }
 }
 
 fn share_by_bundles(interleavings: Interleavings, statistic: F64) -> Chance {
-  // Many deals can have just this statistic, and a span of millions of terms rounds by more than
-  // `least_equal_to` allows.
-  threshold = statistic * (1.0 - 1e-10)
+  threshold = statistic * (1.0 - span_rounding_allowance)
   sizes = interleavings.sizes
   spans = spans_of(interleavings)
   bundles.share_adding_up_to(spans.map(span => span.run), sizes, threshold, (index, start, end) => {

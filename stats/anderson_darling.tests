@@ -211,10 +211,8 @@ test "deals that have just the same statistic count, when a whole sample lies in
 
 test "a tie is large from four values, and from a hundredth of the smaller sample" {
   (size, least) = each((5, 4), (400, 4), (401, 5), (1000, 10))
-  expect has_large_tie(
-    Interleavings(curves_of(ramp(size), ramp(2000, 0.5) + List.filled(least, -1.0)))
-  )
-  expect not has_large_tie(
-    Interleavings(curves_of(ramp(size), ramp(2000, 0.5) + List.filled(least - 1, -1.0)))
-  )
+  for (tied, expected) in [(least, Approximation.bundles), (least - 1, Approximation.bridge)] {
+    curves = curves_of(ramp(size), ramp(2000, 0.5) + List.filled(tied, -1.0))
+    expect approximation_for(Interleavings(curves)) == expected
+  }
 }

@@ -2,7 +2,6 @@
 // about twice as many false alarms as the caller allowed.
 
 import ./anderson_darling as ad
-import ./fitted_bridge { least_trusted }
 import ./interleavings { Interleavings }
 import ./joint
 import ./probability { Chance, Probability }
@@ -20,28 +19,19 @@ pub fn combined_probability(
   weighted: Probability,
 ) -> Chance {
   claim result <= 3.0 * largest.value and result <= 3.0 * weighted.value
-  claim if summed.method == :exact or ad.has_large_tie(interleavings) {
-    result <= 3.0 * summed.value
-  }
-
+  claim result <= 3.0 * ad.trusted_value(interleavings, summed)
   claim every level: F64 {
     if 0.0 < level < 1.0 and result <= level {
       largest.value <= level or summed.value <= level or weighted.value <= level
     }
   }
 
-  trusted = match summed.method {
-    :exact => summed.value
-    // Beside a large tie, the approximation errs on the large side.
-    :approximate if ad.has_large_tie(interleavings) => summed.value
-    :approximate => max(summed.value, least_trusted(interleavings))
-  }
-
+  trusted = ad.trusted_value(interleavings, summed)
   least = min(min(largest.value, trusted), weighted.value)
   bound = min(3.0 * least, 1.0)
   proof {
     tripling_keeps_order(least, largest.value)
-    tripling_keeps_order(least, summed.value)
+    tripling_keeps_order(least, trusted)
     tripling_keeps_order(least, weighted.value)
   }
 
