@@ -68,7 +68,7 @@ type Approximation = bundles | bridge
 // Brownian bridge has no such jumps, so beside a large tie it can be wrong by any factor.
 fn approximation_for(interleavings: Interleavings) -> Approximation {
   large_tie = max(4, interleavings.sizes.before.ceil_div(100))
-  if interleavings.longest_run().tied >= large_tie { :bundles } else { :bridge }
+  if interleavings.longest_run(enough: large_tie).tied >= large_tie { :bundles } else { :bridge }
 }
 
 fn approximate_probability(interleavings: Interleavings, statistic: F64) -> Probability {

@@ -40,11 +40,16 @@ pub fn Interleavings.run_from_back(self, index: Int) -> Run {
   Run { dealt: @sizes.total() - @stops[index], tied: @run_from_front(index).tied }
 }
 
-pub fn Interleavings.longest_run(self) -> Run {
-  var longest = @run_from_front(0)
-  for index in 1..@stops.size {
-    run = @run_from_front(index)
-    if run.tied > longest.tied { longest = run }
+// The longest run, or the first that has `enough` values, which can save reading millions of stops.
+pub fn Interleavings.longest_run(self, enough: Int = Int.max_value()) -> Run {
+  var longest = Run { dealt: 0, tied: 0 }, dealt = 0
+  for stop in @stops {
+    if stop - dealt > longest.tied {
+      longest = Run { dealt, tied: stop - dealt }
+      if longest.tied >= enough { break }
+    }
+
+    dealt = stop
   }
 
   longest

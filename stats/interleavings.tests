@@ -19,3 +19,10 @@ test "the 2,333,606,220 ways to deal 17 and 17 are few enough for the nearest fl
   expect untied.share_reaching(seen => seen == Counts { before: dealt, after: 0 }).value
     == F64(binomial(34 - dealt, 17)) / 2_333_606_220.0
 }
+
+test "the first of the longest runs is found, unless an earlier one is enough" {
+  interleavings = Interleavings { sizes: Counts { before: 5, after: 5 }, stops: [1, 3, 6, 7, 10] }
+  expect interleavings.longest_run() == Run { dealt: 3, tied: 3 }
+  expect interleavings.longest_run(enough: 4) == Run { dealt: 3, tied: 3 }
+  expect interleavings.longest_run(enough: 2) == Run { dealt: 1, tied: 2 }
+}
