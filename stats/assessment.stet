@@ -161,8 +161,7 @@ fn could_settle(
     or outcome_if(budget, regions, before.at_slowest(), after.at_quickest()) != :unclear
 }
 
-// The outcome, had the requests finished in these times. Each is exact, so either end of it will
-// do.
+// The outcome, had the requests finished in these times. They're exact, so `low` is the time.
 fn outcome_if(budget: Budget, regions: [Region], before: Times, after: Times) -> Outcome {
   start = before.at_percentile(budget.percentile).low
   end = after.at_percentile(budget.percentile).low

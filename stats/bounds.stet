@@ -1,4 +1,4 @@
-// The least and the most that a number can be. An end is infinite only where nothing bounds it.
+// The least and the most that a number can be. An end is infinite where nothing bounds it.
 pub data Bounds { low: F64, high: F64 }
 
 pub fn Bounds.exactly(value: F64) -> Bounds { Bounds { low: value, high: value } }
