@@ -122,11 +122,16 @@ fn Deal.new(sizes: Counts) -> Deal {
 fn Deal.advance(edit self) {
   per_place = 1.0 / F64(@sizes.total() - @dealt)
   @high = min(@high + 1, @sizes.before)
+
+  // The room is counted in floats, which is exact, and saves converting it on every pass.
+  var room_before = F64(@sizes.before - @low), room_after = F64(@sizes.after - (@dealt - @low))
   var carried = 0.0
   for before in @low..=@high {
     share = @shares[before] * per_place
-    @shares[before] = carried + share * F64(@sizes.after - (@dealt - before))
-    carried = share * F64(@sizes.before - before)
+    @shares[before] = carried + share * room_after
+    carried = share * room_before
+    room_before -= 1.0
+    room_after += 1.0
   }
 
   @dealt += 1
